@@ -1,0 +1,207 @@
+// The sheet of bark, as a grid of bits, and the galleries that have been eaten out of it. Other
+// modules can only change a Sheet through these methods, so its rules hold whatever a beetle tries.
+import ./disc { Disc }
+
+pub const width = 1360
+pub const height = 800
+
+// At least this many bits stand between any two galleries.
+pub const wall = 2
+
+// A hard bit can't be eaten. It's part of a knot, or lies beyond the sheet's ragged edge.
+pub type Bit = bark | hard | eaten(by: GalleryId)
+pub type GalleryId = Size
+
+// `eaten` counts the bits of the tunnel, and `hollowed` those of the chamber, which aren't food.
+pub data Gallery {
+  full_meal: Int,
+  bites: List<Disc> = [],
+  eaten: Int = 0,
+  chamber: Disc? = none,
+  hollowed: Int = 0,
+}
+
+pub type Sheet { bits: List<Bit>, pub readonly galleries: List<Gallery> = [] }
+  where bits.size == width * height
+  // A wall always remains between neighboring galleries.
+  claim has_walls(@bits)
+  // Each gallery is credited with exactly the bits that it holds, so no bit feeds anyone twice.
+  claim every id, gallery in @galleries { gallery.eaten + gallery.hollowed == area(@bits, id) }
+  claim every bit in @bits {
+    if bit is :eaten(id) { id < @galleries.size }
+  }
+  // There's no chamber without a full meal.
+  claim every gallery in @galleries {
+    gallery.chamber is none or gallery.eaten >= gallery.full_meal
+  }
+
+spec fn has_walls(bits: [Bit]) -> Bool {
+  every x: Int {
+    every y: Int {
+      if bit_at(bits, x, y) is :eaten(id) { is_clear_of_others(bits, x, y, id) }
+    }
+  }
+}
+
+spec fn is_clear_of_others(bits: [Bit], x: Int, y: Int, id: GalleryId) -> Bool {
+  every near_y in y - wall..y + wall + 1 {
+    every near_x in x - wall..x + wall + 1 {
+      if bit_at(bits, near_x, near_y) is :eaten(other) { other == id }
+    }
+  }
+}
+
+spec fn area(bits: [Bit], id: GalleryId) -> Int { bits.count(bit => bit == :eaten(id)) }
+
+pub fn Sheet.new(is_bark: fn(Int, Int) -> Bool) -> Sheet {
+  var bits = List.filled(width * height, Bit.bark)
+  for y in 0..height {
+    for x in 0..width {
+      if not is_bark(x, y) { bits[y * width + x] = :hard }
+    }
+  }
+
+  Sheet { bits }
+}
+
+pub fn Sheet.at(self, x: Int, y: Int) -> Bit { bit_at(@bits, x, y) }
+
+fn bit_at(bits: [Bit], x: Int, y: Int) -> Bit {
+  if 0 <= x < width and 0 <= y < height { bits[y * width + x] } else { :hard }
+}
+
+// Begins a gallery, which may have a chamber once it has eaten `full_meal` bits.
+pub fn Sheet.open_gallery(edit self, full_meal: Int) -> GalleryId {
+  @galleries.push(Gallery { full_meal })
+  @galleries.size - 1
+}
+
+// Whether a gallery could take in the whole of this disc.
+pub fn Sheet.fits(self, id: GalleryId, disc: Disc) -> Bool {
+  claim result == is_all_open(@bits, id, disc)
+
+  for y in disc.top()..disc.bottom() {
+    for x in disc.left()..disc.right() {
+      if disc.covers(x, y) and not is_open(@bits, x, y, id) { return false }
+    }
+  }
+
+  true
+}
+
+spec fn is_all_open(bits: [Bit], id: GalleryId, disc: Disc) -> Bool {
+  every y: Int {
+    every x: Int {
+      if disc.covers(x, y) { may_take(bits, x, y, id) }
+    }
+  }
+}
+
+spec fn may_take(bits: [Bit], x: Int, y: Int, id: GalleryId) -> Bool {
+  bit = bit_at(bits, x, y)
+  bit == :eaten(id) or (bit == :bark and is_clear_of_others(bits, x, y, id))
+}
+
+fn is_open(bits: [Bit], x: Int, y: Int, id: GalleryId) -> Bool {
+  proved require bits.size == width * height
+  claim result == may_take(bits, x, y, id)
+
+  match bit_at(bits, x, y) {
+    :hard => return false
+    :eaten(owner) => return owner == id
+    :bark => {}
+  }
+
+  for near_y in y - wall..y + wall + 1 {
+    for near_x in x - wall..x + wall + 1 {
+      if bit_at(bits, near_x, near_y) is :eaten(other) and other != id { return false }
+    }
+  }
+
+  true
+}
+
+// Lengthens a tunnel by a whole disc, or returns false and changes nothing.
+pub fn Sheet.bite(edit self, id: GalleryId, disc: Disc) -> Bool {
+  require id < @galleries.size
+  claim result == old (@galleries[id].chamber is none and @fits(id, disc))
+  claim if result { is_carved(old @bits, @bits, id, disc) } else { identical(self, old self) }
+
+  if @galleries[id].chamber is not none or not @fits(id, disc) { return false }
+  @galleries[id].eaten += carve(edit @bits, id, disc)
+  @galleries[id].bites.push(disc)
+  true
+}
+
+// Ends a well-fed tunnel in a round chamber, or returns false and changes nothing.
+pub fn Sheet.hollow_chamber(edit self, id: GalleryId, disc: Disc) -> Bool {
+  require id < @galleries.size
+  spec before = old @galleries[id]
+  claim result
+    == (before.chamber is none and before.eaten >= before.full_meal and old @fits(id, disc))
+  claim if result { is_carved(old @bits, @bits, id, disc) } else { identical(self, old self) }
+
+  if @galleries[id].chamber is not none or not @galleries[id].is_full() { return false }
+  if not @fits(id, disc) { return false }
+  @galleries[id].hollowed += carve(edit @bits, id, disc)
+  @galleries[id].chamber = disc
+  true
+}
+
+pub fn Gallery.is_full(self) -> Bool { @eaten >= @full_meal }
+
+// The bark under the disc has gone to this gallery, and every other bit is as it was. So a bit
+// that's been eaten is never eaten again, and a hard one is never eaten at all.
+spec fn is_carved(before: [Bit], after: [Bit], id: GalleryId, disc: Disc) -> Bool {
+  every x: Int {
+    every y: Int {
+      was = bit_at(before, x, y)
+      bit_at(after, x, y) == if was == :bark and disc.covers(x, y) { :eaten(id) } else { was }
+    }
+  }
+}
+
+// Returns how many bits were eaten.
+fn carve(edit bits: List<Bit>, id: GalleryId, disc: Disc) -> Int {
+  proved require bits.size == width * height
+  claim bits.size == width * height and is_carved(old bits, bits, id, disc)
+  claim every other: GalleryId {
+    area(bits, other) == area(old bits, other) + if other == id { result } else { 0 }
+  }
+
+  claim every at, bit in bits { bit == (old bits)[at] or bit == :eaten(id) }
+
+  var count = 0
+  for y in disc.top()..disc.bottom() {
+    invariant is_carved_up_to(old bits, bits, id, disc, disc.left(), y)
+
+    for x in disc.left()..disc.right() {
+      invariant is_carved_up_to(old bits, bits, id, disc, x, y)
+
+      if disc.covers(x, y) and bit_at(bits, x, y) is :bark {
+        bits[y * width + x] = :eaten(id)
+        count += 1
+      }
+    }
+  }
+
+  count
+}
+
+spec fn is_carved_up_to(
+  before: [Bit],
+  after: [Bit],
+  id: GalleryId,
+  disc: Disc,
+  column: Int,
+  row: Int,
+) -> Bool {
+  after.size == width * height and every x: Int {
+    every y: Int {
+      was = bit_at(before, x, y)
+      is_done = y < row or (y == row and x < column)
+      bit_at(after, x, y)
+        == if is_done and was == :bark and disc.covers(x, y) { :eaten(id) } else { was }
+    }
+  }
+}
