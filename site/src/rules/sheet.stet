@@ -1,5 +1,6 @@
 // The sheet of bark, as a grid of bits, and the galleries that have been eaten out of it. Other
 // modules can only change a Sheet through these methods, so its rules hold whatever a beetle tries.
+import shading { Vec2 }
 import ./disc { Disc }
 
 pub const width = 1360
@@ -65,6 +66,10 @@ pub fn Sheet.new(is_bark: fn(Int, Int) -> Bool) -> Sheet {
 }
 
 pub fn Sheet.at(self, x: Int, y: Int) -> Bit { bit_at(@bits, x, y) }
+
+pub fn Sheet.under(self, point: Vec2) -> Bit {
+  @at(point.x.floor().to_int_clamped(-1, width), point.y.floor().to_int_clamped(-1, height))
+}
 
 fn bit_at(bits: [Bit], x: Int, y: Int) -> Bit {
   if 0 <= x < width and 0 <= y < height { bits[y * width + x] } else { :hard }

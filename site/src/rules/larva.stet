@@ -1,0 +1,110 @@
+// One larva, from its egg to the end of its gallery.
+import shading { Vec2, direction, noise }
+import ./disc { Disc }
+import ./senses { Way }
+import ./sheet { GalleryId, Sheet }
+import ./species { Species, hatchling_radius }
+
+// Each bite is this many bits beyond the last.
+const stride: F32 = 1.2
+
+// In one bite, a larva turns this much of the way toward the direction that it has chosen.
+const agility: F32 = 0.3
+
+// A chamber's radius, as a multiple of its tunnel's. A cornered larva settles for a tighter one.
+const roomy_chamber: F32 = 1.7
+const tight_chambers: List<F32> = [1.55, 1.4, 1.25, 1.1, 1.0]
+
+// These are in ticks, of which there are 60 in a second.
+pub const hatching_ticks = 150
+pub const chewing_ticks = 8
+pub const pupating_ticks = 540
+
+pub type Stage = egg | feeding | crowded_out | pupa | flown
+
+// `age` counts bites since hatching, and `rest` is the ticks until it next does something.
+pub type Larva {
+  pub readonly species: Species,
+  pub readonly gallery: GalleryId,
+  pub readonly head: Disc,
+  pub readonly heading: F32,
+  pub readonly stage: Stage = :egg,
+  pub readonly age: Size = 0,
+  pub readonly rest: Size,
+}
+
+// Lays an egg in a niche of its own, if there's room for one.
+pub fn lay_egg(edit sheet: Sheet, species: Species, at: Vec2, heading: F32) -> Larva? {
+  niche = Disc(at, hatchling_radius)
+  if not sheet.fits(sheet.galleries.size, niche) { return none }
+  gallery = sheet.open_gallery(species.full_meal)
+  _ = sheet.bite(gallery, niche)
+  Larva { species, gallery, head: niche, heading, rest: hatching_ticks }
+}
+
+pub fn Larva.step(edit self, edit sheet: Sheet) {
+  if @rest > 0 {
+    @rest -= 1
+    return
+  }
+
+  match @stage {
+    :egg => @stage = :feeding
+    :feeding => @feed(edit sheet)
+    :pupa => @stage = :flown
+    :crowded_out | :flown => {}
+  }
+}
+
+fn Larva.feed(edit self, edit sheet: Sheet) {
+  if @pupate(edit sheet, roomy_chamber) or @advance(edit sheet) { return }
+  for size in tight_chambers {
+    if @pupate(edit sheet, size) { return }
+  }
+
+  @stage = :crowded_out
+}
+
+// The sheet refuses the chamber until the larva has eaten its fill.
+fn Larva.pupate(edit self, edit sheet: Sheet, size: F32) -> Bool {
+  radius = @head.radius() * size
+  chamber = Disc(@head.center() + direction(@heading) * (radius - @head.radius()), radius)
+  if not sheet.hollow_chamber(@gallery, chamber) { return false }
+  (@stage, @head, @rest) = (:pupa, chamber, pupating_ticks)
+  true
+}
+
+// Takes one bite toward the most room, or returns false if every way is blocked.
+fn Larva.advance(edit self, edit sheet: Sheet) -> Bool {
+  way = @choose_way(sheet) else return false
+  bite = @bite_toward(way)
+  if not sheet.bite(@gallery, bite) { return false }
+  (@head, @heading) = (bite, @heading_toward(way) + @sway())
+  (@age, @rest) = (@age + 1, chewing_ticks)
+  true
+}
+
+pub fn Larva.choose_way(self, sheet: Sheet) -> Way? {
+  felt = @feel(sheet)
+  rooms = Way.all.map(way => @room_if_open(sheet, way, felt))
+  Way.all[try senses.roomiest(rooms)]
+}
+
+pub fn Larva.feel(self, sheet: Sheet) -> List<Int> {
+  senses.feel(sheet, @head.center(), @heading, @head.radius())
+}
+
+fn Larva.room_if_open(self, sheet: Sheet, way: Way, felt: [Int]) -> Int? {
+  if sheet.fits(@gallery, @bite_toward(way)) { senses.room_toward(way, felt) } else { none }
+}
+
+fn Larva.heading_toward(self, way: Way) -> F32 {
+  @heading + senses.feeler_angle(way.feeler) * agility
+}
+
+fn Larva.bite_toward(self, way: Way) -> Disc {
+  Disc(@head.center() + direction(@heading_toward(way)) * stride, @species.radius_at(@age + 1))
+}
+
+// The bark's fibers nudge a larva's head between bites, so even a lone tunnel meanders.
+fn Larva.sway(self) -> F32 { (noise(@head.center() * 0.09) - 0.5) * 0.16 }

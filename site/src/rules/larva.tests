@@ -1,0 +1,73 @@
+import shading { vec2 }
+
+fn egg_at(edit sheet: Sheet, x: F32, y: F32, species: Species = :elm) -> Larva {
+  lay_egg(edit sheet, species, vec2(x, y), 0) else panic("there's no room for the egg")
+}
+
+fn raise(edit larva: Larva, edit sheet: Sheet) {
+  while larva.stage is :egg | :feeding { larva.step(edit sheet) }
+}
+
+test "a larva with room widens its tunnel, eats its fill, pupates and flies" {
+  species = each(Species.elm, Species.ash, Species.spruce)
+  var sheet = Sheet((_, _) => true)
+  var larva = egg_at(edit sheet, 400, 400, species: species)
+  raise(edit larva, edit sheet)
+
+  gallery = copy sheet.galleries[larva.gallery]
+  radii = gallery.bites.map(bite => bite.radius())
+  expect larva.stage == :pupa
+  expect species.full_meal <= gallery.eaten < species.full_meal + 15
+  for k in 1..radii.size { expect radii[k - 1] <= radii[k] }
+  expect radii[radii.size - 1] > radii[0] * 2
+  expect gallery.chamber is some(chamber) and chamber.radius() > radii[radii.size - 1] * 1.6
+
+  for _ in 0..=pupating_ticks { larva.step(edit sheet) }
+  expect larva.stage == :flown
+}
+
+test "a larva turns away from a knot on either side" {
+  side = each(-1, 1)
+  var sheet = Sheet((_, y) => (y - 400) * side < 5)
+  larva = egg_at(edit sheet, 400, 400)
+  expect larva.choose_way(sheet) is some(way) and senses.feeler_angle(way.feeler) * F32(side) < 0
+}
+
+test "a larva with room all round goes straight on" {
+  var sheet = Sheet((_, _) => true)
+  larva = egg_at(edit sheet, 400, 400)
+  expect larva.choose_way(sheet) == Way.ahead
+}
+
+test "two siblings bend away from each other" {
+  var sheet = Sheet((_, _) => true)
+  var upper = egg_at(edit sheet, 400, 400), lower = egg_at(edit sheet, 400, 406)
+  while upper.age < 30 and upper.stage is :egg | :feeding {
+    upper.step(edit sheet)
+    lower.step(edit sheet)
+  }
+
+  expect lower.head.center().y - upper.head.center().y > 15
+}
+
+test "a larva in a dead end stops early, with no chamber" {
+  var sheet = Sheet((x, y) => x < 430 and 397 <= y < 403)
+  var larva = egg_at(edit sheet, 400, 400)
+  raise(edit larva, edit sheet)
+  expect larva.stage == :crowded_out and larva.head.center().x > 425
+  expect sheet.galleries[larva.gallery].chamber is none
+}
+
+test "a well-fed larva that's cornered still gets a chamber" {
+  var sheet = Sheet((x, y) => x < 520 and 396 <= y < 404)
+  var larva = egg_at(edit sheet, 400, 400, species: :ash)
+  raise(edit larva, edit sheet)
+  expect larva.stage == :pupa and sheet.galleries[larva.gallery].chamber is not none
+}
+
+test "an egg isn't laid against another gallery" {
+  var sheet = Sheet((_, _) => true)
+  _ = egg_at(edit sheet, 400, 400)
+  expect lay_egg(edit sheet, :elm, vec2(400, 403), 0) is none
+  expect sheet.galleries.size == 1
+}

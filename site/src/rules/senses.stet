@@ -1,0 +1,64 @@
+// How a larva feels for uneaten bark, and which way that makes it turn.
+import shading { Vec2, direction }
+import ./sheet { Sheet }
+
+// The feelers fan out evenly on both sides of straight ahead, and reach this many bits.
+pub const feeler_count = 19
+pub const feeler_reach = 16
+const feeler_gap: F32 = 0.3
+
+// The ways that a larva can turn, straightest first. Each faces along one feeler.
+pub table Way | feeler: Int {
+  ahead       | 9
+  bear_left   | 8
+  bear_right  | 10
+  left        | 7
+  right       | 11
+  hard_left   | 6
+  hard_right  | 12
+}
+
+// How far a feeler points from straight ahead, in radians clockwise.
+pub fn feeler_angle(feeler: Int) -> F32 { F32(feeler - feeler_count / 2) * feeler_gap }
+
+// For each feeler, how many bits of uneaten bark lie beyond a head of this radius.
+pub fn feel(sheet: Sheet, head: Vec2, heading: F32, radius: F32) -> List<Int> {
+  List.filled_by(feeler_count, feeler => {
+    toward = direction(heading + feeler_angle(feeler))
+    bark_along(sheet, head + toward * (radius + 1), toward)
+  })
+}
+
+fn bark_along(sheet: Sheet, from: Vec2, toward: Vec2) -> Int {
+  for distance in 0..feeler_reach {
+    if sheet.under(from + toward * F32(distance)) is not :bark { return distance }
+  }
+
+  feeler_reach
+}
+
+// The room in one direction is what the feelers around it find, and the nearest count most. They
+// reach a little behind the shoulders, or a larva wouldn't notice a sibling that's level with it.
+pub fn room_toward(way: Way, felt: [Int]) -> Int {
+  var room = 0
+  for offset in -6..=6 { room += felt[way.feeler + offset] * (7 - offset.abs()) }
+  room
+}
+
+// Which of several ways has the most room, where a way that's blocked has none. The earliest wins a
+// tie, so a larva with room all round goes straight on.
+pub fn roomiest(rooms: [Int?]) -> Size? {
+  claim (result is none) == every room in rooms { room is none }
+  claim if result is some(best) {
+    best < rooms.size and rooms[best] is some(most) and every way, room in rooms {
+      if room is some(amount) { amount < most or (amount == most and best <= way) }
+    }
+  }
+
+  var best: Size? = none, most = 0
+  for way, room in rooms {
+    if room is some(amount) and (best is none or amount > most) { (best, most) = (way, amount) }
+  }
+
+  best
+}
