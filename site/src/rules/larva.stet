@@ -36,9 +36,7 @@ pub type Larva {
 // Lays an egg in a niche of its own, if there's room for one.
 pub fn lay_egg(edit sheet: Sheet, species: Species, at: Vec2, heading: F32) -> Larva? {
   niche = Disc(at, hatchling_radius)
-  if not sheet.fits(sheet.galleries.size, niche) { return none }
-  gallery = sheet.open_gallery(species.full_meal)
-  _ = sheet.bite(gallery, niche)
+  gallery = try sheet.begin_gallery(niche, species.full_meal)
   Larva { species, gallery, head: niche, heading, rest: hatching_ticks }
 }
 

@@ -75,8 +75,15 @@ fn bit_at(bits: [Bit], x: Int, y: Int) -> Bit {
   if 0 <= x < width and 0 <= y < height { bits[y * width + x] } else { :hard }
 }
 
-// Begins a gallery, which may have a chamber once it has eaten `full_meal` bits.
-pub fn Sheet.open_gallery(edit self, full_meal: Int) -> GalleryId {
+// Begins a gallery with one bite, if there's room. It may have a chamber after `full_meal` bits.
+pub fn Sheet.begin_gallery(edit self, first_bite: Disc, full_meal: Int) -> GalleryId? {
+  if not @fits(@galleries.size, first_bite) { return none }
+  id = @open_gallery(full_meal)
+  _ = @bite(id, first_bite)
+  id
+}
+
+fn Sheet.open_gallery(edit self, full_meal: Int) -> GalleryId {
   @galleries.push(Gallery { full_meal })
   @galleries.size - 1
 }

@@ -1,0 +1,84 @@
+// A mother beetle, who bores along a route and lays eggs on both sides of it.
+import shading { Vec2, direction }
+import ./disc { Disc }
+import ./larva { Larva, lay_egg }
+import ./sheet { GalleryId, Sheet, wall }
+import ./species { Species, hatchling_radius }
+
+pub const tunnel_radius: F32 = 4.2
+
+// She bores one bit forward in this many ticks.
+pub const boring_ticks = 2
+
+// She tries these turns in order, in radians, to slide past whatever is in her way.
+const swerves: List<F32> = [0.0, 0.35, -0.35, 0.7, -0.7, 1.05, -1.05]
+
+// She has reached a point of her route once she's this near it.
+const near_enough: F32 = 5
+
+// She lays this many bits behind her head, so her own eggs aren't in her way at a corner.
+const body_length = 12
+
+// `route` is the points that she has yet to reach, and `trail` is where she has been, a bit apart.
+pub type Mother {
+  pub readonly species: Species,
+  pub readonly gallery: GalleryId,
+  pub readonly at: Vec2,
+  pub readonly heading: F32 = 0,
+  pub readonly route: List<Vec2> = [],
+  pub readonly trail: List<Vec2> = [],
+  pub readonly is_blocked: Bool = false,
+}
+
+// Bores in at a point, if there's room there.
+pub fn land(edit sheet: Sheet, species: Species, at: Vec2) -> Mother? {
+  hall = Disc(at, tunnel_radius * species.hall_size)
+  gallery = try sheet.begin_gallery(hall, species.full_meal)
+  Mother { species, gallery, at }
+}
+
+pub fn Mother.extend_route(edit self, point: Vec2) { @route.push(point) }
+
+pub fn Mother.has_stopped(self) -> Bool { @is_blocked or @route.is_empty() }
+
+// Bores one bit along her route, and returns the egg that she laid there, if any.
+pub fn Mother.bore(edit self, edit sheet: Sheet) -> Larva? {
+  while @route.first() is some(point) and @has_reached(point) { _ = @route.remove(0) }
+  if @has_stopped() { return none }
+  @is_blocked = not @advance(edit sheet, copy @route[0])
+  if @is_blocked { none } else { @lay(edit sheet) }
+}
+
+// A swerve can take her past a point, and then she goes on to the next.
+fn Mother.has_reached(self, point: Vec2) -> Bool {
+  distance = (point - @at).length()
+  distance < near_enough or (@route.get(1) is some(next) and (next - @at).length() < distance)
+}
+
+fn Mother.advance(edit self, edit sheet: Sheet, goal: Vec2) -> Bool {
+  bearing = angle_of(goal - @at)
+  for swerve in swerves {
+    next = @at + direction(bearing + swerve)
+    if sheet.bite(@gallery, Disc(next, tunnel_radius)) {
+      @trail.push(@at)
+      (@at, @heading) = (next, bearing + swerve)
+      return true
+    }
+  }
+
+  false
+}
+
+// Eggs go to the left and right by turns. Each is sealed off from her tunnel by a wall, as a real
+// one is by a plug of chewed bark.
+fn Mother.lay(self, edit sheet: Sheet) -> Larva? {
+  along = @trail.size - body_length
+  place = along % @species.egg_spacing
+  if along < 3 or (place != 0 and place != @species.egg_spacing / 2) { return none }
+  right = (@trail[along + 3] - @trail[along - 3]).normalize_or_zero().perpendicular()
+  outward = if place == 0 { right * -1 } else { right }
+  niche = @trail[along] + outward * (tunnel_radius + wall + hatchling_radius + 0.9)
+  lay_egg(edit sheet, @species, niche, angle_of(outward))
+}
+
+pub fn angle_of(line: Vec2) -> F32 { line.y.atan2(line.x) }

@@ -1,0 +1,61 @@
+// A sheet of bark and everything that lives in it. Nothing here needs a GPU or a page.
+import shading { Vec2 }
+import ./habits
+import ./larva { Larva }
+import ./mother { Mother, boring_ticks, land }
+import ./sheet { Sheet }
+import ./species { Species }
+
+// `guided` is the mother whose tunnel is being drawn, who waits at the end of her route for more.
+pub type World {
+  pub readonly sheet: Sheet,
+  pub readonly mothers: List<Mother> = [],
+  pub readonly guided: Mother? = none,
+  pub readonly larvae: List<Larva> = [],
+  pub readonly ticks: Size = 0,
+}
+
+pub fn World.new() -> World { World { sheet: Sheet((_, _) => true) } }
+
+// Lands a mother at the start of a drawn tunnel, or returns false if there's no room for her.
+pub fn World.start_tunnel(edit self, species: Species, at: Vec2) -> Bool {
+  @finish_tunnel()
+  @guided = land(edit @sheet, species, at)
+  @guided is not none
+}
+
+pub fn World.extend_tunnel(edit self, to: Vec2) {
+  if edit @guided is some(mother) { mother.extend_route(to) }
+}
+
+// Leaves the mother to finish what's been drawn. If nothing has, she follows her own habits.
+pub fn World.finish_tunnel(edit self) {
+  mother = @guided.take() else return
+  if not mother.trail.is_empty() or not mother.route.is_empty() {
+    @mothers.push(mother)
+    return
+  }
+
+  // Each arm is bored by its own mother, and they all share one gallery.
+  for route in habits.natural_routes(mother.species, mother.at, @ticks + mother.gallery) {
+    var sister = copy mother
+    for point in route { sister.extend_route(point) }
+    @mothers.push(sister)
+  }
+}
+
+// Moves everything on by a sixtieth of a second.
+pub fn World.step(edit self) {
+  @ticks += 1
+  if @ticks % boring_ticks == 0 { @bore_tunnels() }
+  for edit larva in @larvae { larva.step(edit @sheet) }
+}
+
+fn World.bore_tunnels(edit self) {
+  if edit @guided is some(mother) and mother.bore(edit @sheet) is some(egg) { @larvae.push(egg) }
+  for edit mother in @mothers {
+    if mother.bore(edit @sheet) is some(egg) { @larvae.push(egg) }
+  }
+
+  @mothers.retain(mother => not mother.has_stopped())
+}
