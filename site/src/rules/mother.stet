@@ -33,7 +33,7 @@ pub type Mother {
 // Bores in at a point, if there's room there.
 pub fn land(edit sheet: Sheet, species: Species, at: Vec2) -> Mother? {
   hall = Disc(at, tunnel_radius * species.hall_size)
-  gallery = try sheet.begin_gallery(hall, species.full_meal)
+  gallery = try sheet.begin_gallery(hall, none)
   Mother { species, gallery, at }
 }
 

@@ -14,8 +14,9 @@ pub type Bit = bark | hard | eaten(by: GalleryId)
 pub type GalleryId = Size
 
 // `eaten` counts the bits of the tunnel, and `hollowed` those of the chamber, which aren't food.
+// A mother's gallery has no `full_meal`, since it never ends in a chamber.
 pub data Gallery {
-  full_meal: Int,
+  full_meal: Int?,
   bites: List<Disc> = [],
   eaten: Int = 0,
   chamber: Disc? = none,
@@ -33,7 +34,7 @@ pub type Sheet { bits: List<Bit>, pub readonly galleries: List<Gallery> = [] }
   }
   // There's no chamber without a full meal.
   claim every gallery in @galleries {
-    gallery.chamber is none or gallery.eaten >= gallery.full_meal
+    gallery.chamber is none or (gallery.full_meal is some(meal) and gallery.eaten >= meal)
   }
 
 spec fn has_walls(bits: [Bit]) -> Bool {
@@ -76,14 +77,14 @@ fn bit_at(bits: [Bit], x: Int, y: Int) -> Bit {
 }
 
 // Begins a gallery with one bite, if there's room. It may have a chamber after `full_meal` bits.
-pub fn Sheet.begin_gallery(edit self, first_bite: Disc, full_meal: Int) -> GalleryId? {
+pub fn Sheet.begin_gallery(edit self, first_bite: Disc, full_meal: Int?) -> GalleryId? {
   if not @fits(@galleries.size, first_bite) { return none }
   id = @open_gallery(full_meal)
   _ = @bite(id, first_bite)
   id
 }
 
-fn Sheet.open_gallery(edit self, full_meal: Int) -> GalleryId {
+fn Sheet.open_gallery(edit self, full_meal: Int?) -> GalleryId {
   @galleries.push(Gallery { full_meal })
   @galleries.size - 1
 }
@@ -149,8 +150,7 @@ pub fn Sheet.bite(edit self, id: GalleryId, disc: Disc) -> Bool {
 pub fn Sheet.hollow_chamber(edit self, id: GalleryId, disc: Disc) -> Bool {
   require id < @galleries.size
   spec before = old @galleries[id]
-  claim result
-    == (before.chamber is none and before.eaten >= before.full_meal and old @fits(id, disc))
+  claim result == (before.chamber is none and before.is_full() and old @fits(id, disc))
   claim if result { is_carved(old @bits, @bits, id, disc) } else { identical(self, old self) }
 
   if @galleries[id].chamber is not none or not @galleries[id].is_full() { return false }
@@ -160,7 +160,7 @@ pub fn Sheet.hollow_chamber(edit self, id: GalleryId, disc: Disc) -> Bool {
   true
 }
 
-pub fn Gallery.is_full(self) -> Bool { @eaten >= @full_meal }
+pub fn Gallery.is_full(self) -> Bool { @full_meal is some(meal) and @eaten >= meal }
 
 // The bark under the disc has gone to this gallery, and every other bit is as it was. So a bit
 // that's been eaten is never eaten again, and a hard one is never eaten at all.
