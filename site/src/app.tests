@@ -1,5 +1,6 @@
 import test_tabs { BrowserTab, TestColor, css, open_blank_tab, open_tab, wait }
 import ./picture/lens { Lens }
+import ./rules/outline { Outline, natural_knots }
 
 with test_tabs
 
@@ -61,4 +62,21 @@ test "a drag bores a tunnel where it was drawn" {
 test "a browser with no GPU is told so" {
   tab = open_tab("/")
   expect tab.is_visible("This page needs a browser with WebGPU.")
+}
+
+test "the sheet has its knots and its crust, and lies on the forest floor" {
+  set_time_limit(120s)
+  tab = open_with_gpu()
+  for knot in natural_knots(1) {
+    expect color_at(tab, knot.center()).g < 100
+    expect is_bark(color_at(tab, knot.center() + vec2(knot.radius() + 25, 0)))
+  }
+
+  var edge = vec2(680, 0)
+  while Outline(1).inset(edge) < 0 { edge.y += 1 }
+  expect color_at(tab, edge + vec2(0, 4)).r > 140
+  crust = color_at(tab, edge - vec2(0, 4))
+  expect crust.g < crust.r < 135
+  floor = List.filled_by(10, k => color_at(tab, vec2(F32(k) * 140, -20)))
+  expect floor.count(color => color.g > color.r and color.g > 35) >= 3
 }

@@ -12,7 +12,7 @@ const tick_seconds = 1.0 / 60.0
 // A hidden tab gets no frames, and the world doesn't rush to make up for them.
 const longest_frame_seconds = 0.25
 
-pub var world = World()
+pub var world = World(1)
 pub var lens = Lens(vec2(1, 1))
 
 pub fn start_tunnel(species: Species, at: Vec2) -> Bool { @world.start_tunnel(species, at) }
@@ -20,7 +20,7 @@ pub fn extend_tunnel(to: Vec2) { @world.extend_tunnel(to) }
 pub fn finish_tunnel() { @world.finish_tunnel() }
 
 pub fn play(canvas: HTMLCanvasElement) {
-  var picture = Picture()
+  var picture = Picture(@world)
   var last_frame = await Window.next_frame(), unspent = tick_seconds / 2.0
   loop {
     now = await Window.next_frame()

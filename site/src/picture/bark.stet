@@ -1,24 +1,56 @@
 // The sheet in its natural colors, with the galleries cut into it.
 import graphics { Texture }
-import shading { Rgb, Vec2, noise, saturate, smoothstep, srgb, vec2 }
+import shading { Rgb, Vec2, fract, noise, saturate, smoothstep, srgb, vec2 }
 import ./carving { Cut, cut_at, stain_reach }
-import ./paint { coverage, sunward }
+import ./forest_floor
+import ./grain { Grain, grain_at }
+import ./paint { coverage, rough_noise, sunward }
 
-const honey = srgb(0xe8bd7e)
-const cinnamon = srgb(0xc08246)
-const stain = srgb(0x9a4a26)
+const honey = srgb(0xecc585)
+const cinnamon = srgb(0xb37438)
+const stain = srgb(0x8c4820)
 const splinter = srgb(0xffe8b8)
+const dark_knot = srgb(0x59290f)
+const pale_knot = srgb(0xa2602a)
+const dark_crust = srgb(0x24140c)
+const pale_crust = srgb(0x80573a)
 const dark_frass = srgb(0x3d1c0d)
 const pale_frass = srgb(0x7d4220)
 const swept_floor = srgb(0x33160c)
 const chamber_floor = srgb(0xb0562a)
 
-pub fn color_at(carving: Texture, point: Vec2, blur: F32) -> Rgb {
+pub fn color_at(floor: Texture, wood: Texture, carving: Texture, point: Vec2, blur: F32) -> Rgb {
+  grain = grain_at(wood, point)
+  inner = inner_bark(grain, carving, point, blur)
+  if grain.inset > blur { return inner }
+
+  shadow = smoothstep(-42, -6, grain_at(wood, point + sunward * 12).inset)
+  ground = forest_floor.color_at(floor, point) * (1 - shadow * 0.9)
+  ground.mix(crust(grain), coverage(grain.in_crust(), blur)).mix(inner, coverage(grain.inset, blur))
+}
+
+// The outer bark is built up of thin layers of cork.
+fn crust(grain: Grain) -> Rgb {
+  lumps = rough_noise(grain.along * vec2(0.05, 0.16))
+  layer = fract(grain.inset * 0.16 + lumps * 2.2)
+  dark_crust.mix(pale_crust, (1 - layer) * lumps * 1.3)
+}
+
+fn inner_bark(grain: Grain, carving: Texture, point: Vec2, blur: F32) -> Rgb {
   cut = cut_at(carving, point)
   toward_sun = cut_at(carving, point + sunward * 1.2)
-  fiber = noise(point * vec2(0.02, 0.6))
-  surface = weather(cinnamon.mix(honey, fiber), fiber, cut, toward_sun)
+  fiber = grain.fiber(blur)
+  surface = weather(uneaten(grain, fiber, point, blur), fiber, cut, toward_sun)
   surface.mix(groove(point, cut, toward_sun), coverage(cut.inside, blur))
+}
+
+fn uneaten(grain: Grain, fiber: F32, point: Vec2, blur: F32) -> Rgb {
+  darkening = max(smoothstep(-44, 0, grain.in_knot).powi(3) * 1.2, smoothstep(34, -8, grain.inset))
+  plain = cinnamon.mix(honey, saturate(fiber * 0.7 + grain.tone * 0.9 - 0.25))
+  knot = dark_knot.mix(pale_knot, grain.ring(point) * smoothstep(1, 6, grain.in_knot))
+  plain
+    .mix(stain, saturate(darkening * (1.1 - fiber * 0.7) + grain.pore() * 0.35))
+    .mix(knot, coverage(grain.in_knot, blur))
 }
 
 // A stain seeps along the fibers from a mother's tunnel, and each gallery's far lip catches the

@@ -4,8 +4,8 @@ import gpu
 import graphics { Sampler, Texture, create_texture_by_drawing }
 import shading { Camera2d, Quad, Rgba, Vec2, rgba, sqrt, transparent }
 import ../rules/disc { Disc }
+import ../rules/outline { sheet_size }
 import ../rules/sheet { Gallery }
-import ./lens { sheet_size }
 
 const texels_per_bit = 2
 

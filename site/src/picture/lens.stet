@@ -1,8 +1,6 @@
 // Where the sheet appears in the window. Window positions are in CSS pixels.
 import shading { Vec2, vec2 }
-import ../rules/sheet
-
-pub const sheet_size = vec2(sheet.width, sheet.height)
+import ../rules/outline { sheet_size }
 
 // The window's top and bottom are kept clear of the sheet, for the title and the tools.
 const margin = vec2(8, 56)

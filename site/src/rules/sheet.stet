@@ -160,6 +160,31 @@ pub fn Sheet.hollow_chamber(edit self, id: GalleryId, disc: Disc) -> Bool {
   true
 }
 
+// Turns a disc of uneaten bark into a knot, or returns false and changes nothing.
+pub fn Sheet.harden(edit self, disc: Disc) -> Bool {
+  claim every at, was in old @bits { @bits[at] == was or (was == :bark and @bits[at] == :hard) }
+  claim identical(@galleries, old @galleries)
+
+  if not @is_all_bark(disc) { return false }
+  for y in disc.top()..disc.bottom() {
+    for x in disc.left()..disc.right() {
+      if disc.covers(x, y) and bit_at(@bits, x, y) is :bark { @bits[y * width + x] = :hard }
+    }
+  }
+
+  true
+}
+
+pub fn Sheet.is_all_bark(self, disc: Disc) -> Bool {
+  for y in disc.top()..disc.bottom() {
+    for x in disc.left()..disc.right() {
+      if disc.covers(x, y) and @at(x, y) is not :bark { return false }
+    }
+  }
+
+  true
+}
+
 pub fn Gallery.is_full(self) -> Bool { @full_meal is some(meal) and @eaten >= meal }
 
 // The bark under the disc has gone to this gallery, and every other bit is as it was. So a bit

@@ -1,21 +1,38 @@
 // A sheet of bark and everything that lives in it. Nothing here needs a GPU or a page.
 import shading { Vec2 }
+import ./disc { Disc }
 import ./habits
 import ./larva { Larva }
 import ./mother { Mother, boring_ticks, land }
+import ./outline { Outline, natural_knots }
 import ./sheet { Sheet }
 import ./species { Species }
 
 // `guided` is the mother whose tunnel is being drawn, who waits at the end of her route for more.
 pub type World {
+  pub readonly seed: Int,
+  pub readonly outline: Outline,
   pub readonly sheet: Sheet,
+  pub readonly knots: List<Disc> = [],
   pub readonly mothers: List<Mother> = [],
   pub readonly guided: Mother? = none,
   pub readonly larvae: List<Larva> = [],
   pub readonly ticks: Size = 0,
 }
 
-pub fn World.new() -> World { World { sheet: Sheet((_, _) => true) } }
+pub fn World.new(seed: Int) -> World {
+  outline = Outline(seed)
+  var world = World { seed, outline, sheet: Sheet((x, y) => outline.has_bit(x, y)) }
+  for knot in natural_knots(seed) { _ = world.add_knot(knot) }
+  world
+}
+
+// Returns false, and adds nothing, unless all of the knot would be on uneaten bark.
+pub fn World.add_knot(edit self, knot: Disc) -> Bool {
+  if not @sheet.harden(knot) { return false }
+  @knots.push(knot)
+  true
+}
 
 // Lands a mother at the start of a drawn tunnel, or returns false if there's no room for her.
 pub fn World.start_tunnel(edit self, species: Species, at: Vec2) -> Bool {

@@ -1,5 +1,10 @@
 import shading { vec2 }
 
+// A rectangle of bark with no knots.
+fn plain_world() -> World {
+  World { seed: 0, outline: Outline(0), sheet: Sheet((_, _) => true) }
+}
+
 fn World.draw_tunnel(edit self, species: Species, points: [Vec2]) {
   expect @start_tunnel(species, points[0])
   for point in points[1..] { @extend_tunnel(point) }
@@ -11,7 +16,7 @@ fn World.run(edit self, seconds: Int) {
 }
 
 test "eggs are spaced evenly along both sides of a drawn tunnel" {
-  var world = World()
+  var world = plain_world()
   world.draw_tunnel(:elm, [vec2(600, 400), vec2(676.5, 400)])
   world.run(3)
 
@@ -23,7 +28,7 @@ test "eggs are spaced evenly along both sides of a drawn tunnel" {
 }
 
 test "a mother stops short of another's tunnel" {
-  var world = World()
+  var world = plain_world()
   world.draw_tunnel(:elm, [vec2(600, 370), vec2(600, 430)])
   world.draw_tunnel(:elm, [vec2(540, 400), vec2(700, 400)])
   world.run(8)
@@ -33,7 +38,7 @@ test "a mother stops short of another's tunnel" {
 }
 
 test "a mother can be led round a sharp corner" {
-  var world = World()
+  var world = plain_world()
   world.draw_tunnel(:elm, [vec2(600, 400), vec2(650, 400), vec2(650, 470)])
   world.run(5)
   expect world.sheet.at(649, 460) == :eaten(0)
@@ -41,13 +46,13 @@ test "a mother can be led round a sharp corner" {
 
 test "with no route drawn, each species bores its own shape" {
   (species, fewest, most) = each((Species.elm, 1, 1), (Species.ash, 2, 2), (Species.spruce, 3, 5))
-  var world = World()
+  var world = plain_world()
   world.draw_tunnel(species, [vec2(680, 400)])
   expect fewest <= world.mothers.size <= most
 }
 
 test "in a whole nursery, the well fed get chambers and the crowded end early" {
-  var world = World()
+  var world = plain_world()
   world.draw_tunnel(each(Species.elm, Species.ash, Species.spruce), [vec2(680, 400)])
   world.run(60)
 
@@ -60,4 +65,30 @@ test "in a whole nursery, the well fed get chambers and the crowded end early" {
 
   expect world.larvae.count(larva => larva.stage == :flown) >= 20
   expect world.larvae.count(larva => larva.stage == :crowded_out) >= 3
+}
+
+test "galleries go round a knot, and a knot can't be put on a gallery" {
+  var world = plain_world()
+  knot = Disc(vec2(650, 340), 20)
+  expect world.add_knot(knot)
+  world.draw_tunnel(:elm, [vec2(600, 400), vec2(700, 400)])
+  world.run(40)
+
+  bites = world.sheet.galleries.flat_map(gallery => gallery.bites)
+  expect bites.all(bite => (bite.center() - knot.center()).length() > 19 + bite.radius())
+  expect bites.any(bite => bite.center().y < 300 and (bite.center().x - 650).abs() < 40)
+  expect not world.add_knot(Disc(vec2(650, 400), 20))
+  expect world.knots == [knot]
+}
+
+test "the bark ends where the outline does, and has four knots" {
+  world = World(each(1, 2, 77))
+  expect world.knots.size == 4
+  for y in 0..sheet.height by 7 {
+    for x in 0..sheet.width by 7 {
+      is_inside = world.outline.inset(vec2(F32(x), F32(y)) + 0.5) > 0
+      is_knot = world.knots.any(knot => knot.covers(x, y))
+      expect (world.sheet.at(x, y) == :bark) == (is_inside and not is_knot)
+    }
+  }
 }
