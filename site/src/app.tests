@@ -1,82 +1,72 @@
-import test_tabs { BrowserTab, TestColor, css, open_blank_tab, open_tab, wait }
-import ./picture/lens { Lens }
-import ./rules/outline { Outline, natural_knots }
+import test_tabs { open_tab }
+import ./picture/beetles
+import ./visit { Visit, is_bark, is_dark, is_pale, is_rusty }
 
 with test_tabs
 
-const window_width = 960
-const window_height = 640
-const whole_sheet = Lens(vec2(window_width, window_height))
+test "the sheet has its knots and its crust, and lies on the forest floor" {
+  set_time_limit(240s)
+  visit = Visit()
+  for knot in visit.twin.knots {
+    expect visit.color_at(knot.center()).g < 100
+    expect is_bark(visit.color_at(knot.center() + vec2(knot.radius() + 30, 0)))
+  }
 
-// A GPU that's drawn in software is slow, so these tests have only four frames a second.
-const frame = 250ms
-
-fn open_with_gpu() -> BrowserTab {
-  tab = open_blank_tab()
-  tab.add_gpu()
-  tab.resize(window_width, window_height)
-  tab.set_frame_rate(4)
-  tab.visit("/")
-  wait(frame * 2)
-  tab
+  var edge = vec2(680, 0)
+  while visit.twin.outline.inset(edge) < 0 { edge.y += 1 }
+  expect visit.color_at(edge + vec2(0, 4)).r > 135
+  crust = visit.color_at(edge - vec2(0, 4))
+  expect crust.g < crust.r < 135
+  floor = List.filled_by(10, k => visit.color_at(vec2(F32(k) * 140, -20)))
+  expect floor.count(color => color.g > color.r and color.g > 35) >= 3
 }
 
-// Bites are stamped as they're taken, so drawing has to stay on. A tiny window makes that cheap.
-fn pass_time(tab: BrowserTab, time: Duration) {
-  tab.resize(96, 64)
-  wait(time - frame)
-  tab.resize(window_width, window_height)
-  wait(frame)
+test "a drawn nursery shows every stage of a beetle's life" {
+  set_time_limit(240s)
+  var visit = Visit()
+  expect is_bark(visit.color_at(vec2(940, 540)))
+  visit.draw_tunnel(vec2(900, 540), vec2(1150, 540))
+  visit.pass(3s)
+  expect is_dark(visit.color_at(vec2(940, 540)))
+  expect is_rusty(visit.color_at(vec2(983, 541)))  // The mother has bored 90 bits.
+  expect is_pale(visit.color_at(vec2(1150, 540)))  // This is the last dot of her route.
+  expect is_bark(visit.color_at(vec2(1160, 540)))
+  for egg in visit.some_larvae(:egg) { expect is_pale(visit.color_at(egg.head.center())) }
+
+  visit.pass(12s)
+  for grub in visit.some_larvae(:feeding) {
+    bites = visit.twin.sheet.galleries[grub.gallery].bites
+    expect is_pale(visit.color_at(bites[bites.size - 4].center()))
+    expect is_dark(visit.color_at(bites[bites.size - 20].center()))
+  }
+
+  visit.pass(9s)
+  for pupa in visit.some_larvae(:pupa) { expect is_pale(visit.color_at(pupa.head.center())) }
+  for husk in visit.some_larvae(:crowded_out) {
+    color = visit.color_at(husk.head.center())
+    expect color.b > 100 and (color.r - color.b).abs() < 30
+  }
+
+  visit.pass(13s)
+  fliers =
+    beetles.all_in(visit.twin).filter(beetle => 15 < beetle.altitude < 35 and not beetle.is_shadow)
+  expect is_rusty(visit.color_at(fliers[0].center - fliers[0].facing * fliers[0].size))
+  gone = visit.twin.larvae.filter(larva => larva.stage is :flown and larva.rest == 0)
+  expect visit.color_at(gone[0].head.center()).r < 20
+  expect is_rusty(visit.color_at(gone[0].head.center() + vec2(2.4, 3.2)))
 }
 
-fn point_at(tab: BrowserTab, point: Vec2) {
-  pixel = whole_sheet.to_window(point)
-  tab.point_at(css("canvas"), F64(pixel.x), F64(pixel.y))
-}
-
-fn drag(tab: BrowserTab, from: Vec2, to: Vec2) {
-  point_at(tab, from)
-  tab.pointer_down()
-  point_at(tab, to)
-  tab.pointer_up()
-}
-
-fn color_at(tab: BrowserTab, point: Vec2, lens: Lens = whole_sheet) -> TestColor {
-  pixel = lens.to_window(point)
-  tab.color_at(css("canvas"), F64(pixel.x), F64(pixel.y))
-}
-
-fn is_bark(color: TestColor) -> Bool { color.r > 150 and color.r > color.g > color.b + 25 }
-fn is_dark(color: TestColor) -> Bool { color.r < 130 and color.g < 75 and color.b < 50 }
-
-test "a drag bores a tunnel where it was drawn" {
-  set_time_limit(120s)
-  tab = open_with_gpu()
-  expect is_bark(color_at(tab, vec2(1000, 600)))
-  drag(tab, vec2(960, 600), vec2(1060, 600))
-  pass_time(tab, 4s)
-  expect is_dark(color_at(tab, vec2(1000, 600)))
-  expect is_bark(color_at(tab, vec2(1080, 600)))
+test "the galleries come back after the GPU has been lost" {
+  set_time_limit(240s)
+  var visit = Visit()
+  visit.draw_tunnel(vec2(900, 540), vec2(1000, 540))
+  visit.pass(2s)
+  visit.tab.lose_gpu(missing_for: 1s)
+  visit.pass(4s)
+  expect is_dark(visit.color_at(vec2(920, 540))) and is_bark(visit.color_at(vec2(1020, 540)))
 }
 
 test "a browser with no GPU is told so" {
   tab = open_tab("/")
   expect tab.is_visible("This page needs a browser with WebGPU.")
-}
-
-test "the sheet has its knots and its crust, and lies on the forest floor" {
-  set_time_limit(120s)
-  tab = open_with_gpu()
-  for knot in natural_knots(1) {
-    expect color_at(tab, knot.center()).g < 100
-    expect is_bark(color_at(tab, knot.center() + vec2(knot.radius() + 25, 0)))
-  }
-
-  var edge = vec2(680, 0)
-  while Outline(1).inset(edge) < 0 { edge.y += 1 }
-  expect color_at(tab, edge + vec2(0, 4)).r > 140
-  crust = color_at(tab, edge - vec2(0, 4))
-  expect crust.g < crust.r < 135
-  floor = List.filled_by(10, k => color_at(tab, vec2(F32(k) * 140, -20)))
-  expect floor.count(color => color.g > color.r and color.g > 35) >= 3
 }

@@ -19,6 +19,7 @@ const tight_chambers: List<F32> = [1.55, 1.4, 1.25, 1.1, 1.0]
 pub const hatching_ticks = 150
 pub const chewing_ticks = 8
 pub const pupating_ticks = 540
+pub const flying_ticks = 200
 
 pub type Stage = egg | feeding | crowded_out | pupa | flown
 
@@ -49,7 +50,7 @@ pub fn Larva.step(edit self, edit sheet: Sheet) {
   match @stage {
     :egg => @stage = :feeding
     :feeding => @feed(edit sheet)
-    :pupa => @stage = :flown
+    :pupa => (@stage, @rest) = (:flown, flying_ticks)
     :crowded_out | :flown => {}
   }
 }
@@ -68,7 +69,9 @@ fn Larva.pupate(edit self, edit sheet: Sheet, size: F32) -> Bool {
   radius = @head.radius() * size
   chamber = Disc(@head.center() + direction(@heading) * (radius - @head.radius()), radius)
   if not sheet.hollow_chamber(@gallery, chamber) { return false }
-  (@stage, @head, @rest) = (:pupa, chamber, pupating_ticks)
+
+  // Some take longer than others, so that a brood doesn't all fly at once.
+  (@stage, @head, @rest) = (:pupa, chamber, pupating_ticks + @gallery * 97 % 300)
   true
 }
 

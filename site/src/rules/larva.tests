@@ -22,7 +22,7 @@ test "a larva with room widens its tunnel, eats its fill, pupates and flies" {
   expect radii[radii.size - 1] > radii[0] * 2
   expect gallery.chamber is some(chamber) and chamber.radius() > radii[radii.size - 1] * 1.6
 
-  for _ in 0..=pupating_ticks { larva.step(edit sheet) }
+  for _ in 0..=copy larva.rest { larva.step(edit sheet) }
   expect larva.stage == :flown
 }
 

@@ -37,7 +37,12 @@ pub fn land(edit sheet: Sheet, species: Species, at: Vec2) -> Mother? {
   Mother { species, gallery, at }
 }
 
-pub fn Mother.extend_route(edit self, point: Vec2) { @route.push(point) }
+pub fn Mother.extend_route(edit self, points: [Vec2]) { @route.extend(points) }
+
+// A hand that trembles during a tap hasn't led her anywhere.
+pub fn Mother.has_been_led(self) -> Bool {
+  not @trail.is_empty() or @route.any(point => (point - @at).length() >= near_enough)
+}
 
 pub fn Mother.has_stopped(self) -> Bool { @is_blocked or @route.is_empty() }
 

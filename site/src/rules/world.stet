@@ -8,14 +8,14 @@ import ./outline { Outline, natural_knots }
 import ./sheet { Sheet }
 import ./species { Species }
 
-// `guided` is the mother whose tunnel is being drawn, who waits at the end of her route for more.
+// `guided` is the index of the mother whose tunnel is being drawn.
 pub type World {
   pub readonly seed: Int,
   pub readonly outline: Outline,
   pub readonly sheet: Sheet,
   pub readonly knots: List<Disc> = [],
   pub readonly mothers: List<Mother> = [],
-  pub readonly guided: Mother? = none,
+  pub readonly guided: Size? = none,
   pub readonly larvae: List<Larva> = [],
   pub readonly ticks: Size = 0,
 }
@@ -37,27 +37,29 @@ pub fn World.add_knot(edit self, knot: Disc) -> Bool {
 // Lands a mother at the start of a drawn tunnel, or returns false if there's no room for her.
 pub fn World.start_tunnel(edit self, species: Species, at: Vec2) -> Bool {
   @finish_tunnel()
-  @guided = land(edit @sheet, species, at)
-  @guided is not none
+  mother = land(edit @sheet, species, at) else return false
+  @guided = @mothers.size
+  @mothers.push(mother)
+  true
 }
 
 pub fn World.extend_tunnel(edit self, to: Vec2) {
-  if edit @guided is some(mother) { mother.extend_route(to) }
+  if @guided is some(index) { @mothers[index].extend_route([to]) }
 }
 
 // Leaves the mother to finish what's been drawn. If nothing has, she follows her own habits.
 pub fn World.finish_tunnel(edit self) {
-  mother = @guided.take() else return
-  if not mother.trail.is_empty() or not mother.route.is_empty() {
-    @mothers.push(mother)
-    return
-  }
+  index = @guided.take() else return
+  if not @mothers[index].has_been_led() { @follow_habits(index) }
+}
 
-  // Each arm is bored by its own mother, and they all share one gallery.
-  for route in habits.natural_routes(mother.species, mother.at, @ticks + mother.gallery) {
-    var sister = copy mother
-    for point in route { sister.extend_route(point) }
-    @mothers.push(sister)
+// Each arm of a nursery is bored by a mother of its own, and they all share one gallery.
+fn World.follow_habits(edit self, index: Size) {
+  first = copy @mothers[index]
+  for arm, route in habits.natural_routes(first.species, first.at, @seed +% @ticks +% index) {
+    var mother = copy first
+    mother.extend_route(route)
+    if arm == 0 { @mothers[index] = mother } else { @mothers.push(mother) }
   }
 }
 
@@ -69,10 +71,7 @@ pub fn World.step(edit self) {
 }
 
 fn World.bore_tunnels(edit self) {
-  if edit @guided is some(mother) and mother.bore(edit @sheet) is some(egg) { @larvae.push(egg) }
   for edit mother in @mothers {
     if mother.bore(edit @sheet) is some(egg) { @larvae.push(egg) }
   }
-
-  @mothers.retain(mother => not mother.has_stopped())
 }

@@ -32,7 +32,7 @@ test "a mother stops short of another's tunnel" {
   world.draw_tunnel(:elm, [vec2(600, 370), vec2(600, 430)])
   world.draw_tunnel(:elm, [vec2(540, 400), vec2(700, 400)])
   world.run(8)
-  expect world.mothers.is_empty()
+  expect world.mothers.all(mother => mother.has_stopped())
   expect world.sheet.at(575, 400) == :eaten(1) and world.sheet.at(600, 400) == :eaten(0)
   expect world.sheet.galleries[1].bites.all(bite => bite.center().x < 600)
 }
@@ -44,10 +44,10 @@ test "a mother can be led round a sharp corner" {
   expect world.sheet.at(649, 460) == :eaten(0)
 }
 
-test "with no route drawn, each species bores its own shape" {
+test "after a tap, even a shaky one, each species bores its own shape" {
   (species, fewest, most) = each((Species.elm, 1, 1), (Species.ash, 2, 2), (Species.spruce, 3, 5))
   var world = plain_world()
-  world.draw_tunnel(species, [vec2(680, 400)])
+  world.draw_tunnel(species, [vec2(680, 400), vec2(681, 401)])
   expect fewest <= world.mothers.size <= most
 }
 

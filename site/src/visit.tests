@@ -1,0 +1,83 @@
+// Helpers for the tests that look at the picture. A Visit keeps a twin of the page's world, and
+// moves it in step, so a test knows where each creature ought to be drawn.
+import shading { Vec2, vec2 }
+import test_tabs { BrowserTab, TestColor, css, open_blank_tab, wait }
+import ./rules/larva { Larva, Stage }
+import ./rules/species { Species }
+import ./rules/world { World }
+
+// In a window of this size a bit of bark is one pixel, and the sheet's corner is at `sheet_corner`.
+const window_width = 1376
+const window_height = 912
+pub const sheet_corner = vec2(8, 56)
+
+// A GPU that's drawn in software is slow, so these tests have only four frames a second.
+pub const frame = 250ms
+
+pub data Visit { tab: BrowserTab, twin: World }
+
+pub fn Visit.new() -> Visit {
+  tab = open_blank_tab()
+  tab.add_gpu()
+  tab.resize(window_width, window_height)
+  tab.set_frame_rate(4)
+  tab.visit("/")
+  wait(frame)
+
+  var visit = Visit { tab, twin: World(1) }
+  visit.pass(frame)
+  visit
+}
+
+// Bites are stamped as they're taken, so drawing has to stay on. A tiny window makes that cheap.
+pub fn Visit.pass(edit self, time: Duration) {
+  @tab.resize(96, 64)
+  wait(time - frame)
+  @tab.resize(window_width, window_height)
+  wait(frame)
+  for _ in 0..time.ms() * 60 / 1000 { @twin.step() }
+}
+
+pub fn Visit.point_at(self, point: Vec2) {
+  pixel = point + sheet_corner
+  @tab.point_at(css("canvas"), F64(pixel.x), F64(pixel.y))
+}
+
+pub fn Visit.drag(self, from: Vec2, to: Vec2) {
+  @point_at(from)
+  @tab.pointer_down()
+  @point_at(to)
+  @tab.pointer_up()
+}
+
+pub fn Visit.draw_tunnel(edit self, from: Vec2, to: Vec2, species: Species = :elm) {
+  @drag(from, to)
+  expect @twin.start_tunnel(species, from)
+  @twin.extend_tunnel(to)
+  @twin.finish_tunnel()
+}
+
+pub fn Visit.color_at(self, point: Vec2) -> TestColor { @pixel(point + sheet_corner) }
+
+pub fn Visit.pixel(self, pixel: Vec2) -> TestColor {
+  @tab.color_at(css("canvas"), F64(pixel.x), F64(pixel.y))
+}
+
+// The first few larvae that are at a stage. There has to be at least one.
+pub fn Visit.some_larvae(self, stage: Stage) -> List<Larva> {
+  var found = @twin.larvae.filter(larva => larva.stage == stage)
+  expect not found.is_empty()
+  found.truncate(4)
+  found
+}
+
+pub fn is_bark(color: TestColor) -> Bool {
+  color.r > color.g > color.b + 25 and color.g > 105 and color.b < 160
+}
+
+pub fn is_dark(color: TestColor) -> Bool { color.r < 130 and color.g < 75 and color.b < 50 }
+pub fn is_pale(color: TestColor) -> Bool { color.r > 190 and color.b > 160 }
+
+pub fn is_rusty(color: TestColor) -> Bool {
+  color.r > 125 and color.r * 10 > color.g * 14 and color.g < 135
+}
