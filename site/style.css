@@ -1,3 +1,63 @@
-html, body { margin: 0; height: 100%; overflow: hidden; font: 16px/1.5 system-ui, sans-serif; color: white; background: black; }
-canvas { position: fixed; inset: 0; width: 100%; height: 100%; touch-action: none; }
-.no-gpu { position: fixed; margin: 1rem; }
+@import "stet/look";
+
+@palette { color: #e0a458; gray: warm }
+
+:root { --font-heading: "Iowan Old Style", Palatino, Georgia, serif; --font-size: 14px; }
+
+html, body { height: 100%; margin: 0; overflow: hidden; background: #10150c; }
+
+canvas { position: fixed; inset: 0; width: 100%; height: 100%; touch-action: none; cursor: crosshair; }
+
+.heading {
+  position: fixed;
+  inset: 0 0 auto;
+  display: flex;
+  justify-content: space-between;
+  align-items: start;
+  gap: 0.25rem 2rem;
+  padding: 0.5rem 1.25rem 1.25rem;
+  color: #f8ecd4;
+  background: linear-gradient(#0b1008e6 35%, transparent);
+  text-shadow: 0 1px 3px black;
+  pointer-events: none;
+}
+
+.heading h1 { margin: 0; font-size: 1.6rem; font-weight: 500; line-height: 1.15; }
+.hint { margin: 0; color: #e6d8ba; }
+
+.census { display: flex; gap: 1.5rem; margin: 0; white-space: nowrap; }
+.census div { display: flex; flex-direction: column-reverse; align-items: center; min-width: 2.5rem; }
+.census dt { font-size: 0.75rem; color: #e6d8ba; }
+.census dd { margin: 0; font: 1.4rem/1.3 var(--font-heading); font-variant-numeric: lining-nums tabular-nums; }
+
+.toolbar {
+  position: fixed;
+  inset: auto 0.5rem 0.5rem;
+  display: flex;
+  flex-wrap: wrap;
+  justify-content: center;
+  align-items: center;
+  gap: 0.35rem 0.6rem;
+  width: fit-content;
+  margin: 0 auto;
+  padding: 0.35rem;
+  border: 1px solid #f8ecd422;
+  border-radius: 0.8rem;
+  background: #17120cee;
+  box-shadow: 0 4px 18px #000a;
+}
+
+.toolbar .segmented [aria-pressed=true] { color: #241505; background: #ecc585; }
+
+.toasts { --toasts-inset: auto 1rem 6.5rem auto; }
+
+.no-gpu { position: fixed; inset: 45% 1rem auto; text-align: center; }
+
+@media (max-width: 760px) {
+  .heading { flex-direction: column; align-items: stretch; padding-inline: 0.75rem; }
+  .heading h1 { font-size: 1.25rem; }
+  .hint { font-size: 0.75rem; }
+  .census { justify-content: space-between; gap: 0; }
+  .census dd { font-size: 1rem; line-height: 1; }
+  .tool svg { display: none; }
+}

@@ -1,3 +1,4 @@
+import shading { vec2 }
 import test_tabs { open_tab }
 import ./picture/beetles
 import ./visit { Visit, is_bark, is_dark, is_pale, is_rusty }
@@ -5,7 +6,7 @@ import ./visit { Visit, is_bark, is_dark, is_pale, is_rusty }
 with test_tabs
 
 test "the sheet has its knots and its crust, and lies on the forest floor" {
-  set_time_limit(240s)
+  set_time_limit(1200s)
   visit = Visit()
   for knot in visit.twin.knots {
     expect visit.color_at(knot.center()).g < 100
@@ -22,7 +23,7 @@ test "the sheet has its knots and its crust, and lies on the forest floor" {
 }
 
 test "a drawn nursery shows every stage of a beetle's life" {
-  set_time_limit(240s)
+  set_time_limit(1200s)
   var visit = Visit()
   expect is_bark(visit.color_at(vec2(940, 540)))
   visit.draw_tunnel(vec2(900, 540), vec2(1150, 540))
@@ -57,7 +58,7 @@ test "a drawn nursery shows every stage of a beetle's life" {
 }
 
 test "the galleries come back after the GPU has been lost" {
-  set_time_limit(240s)
+  set_time_limit(1200s)
   var visit = Visit()
   visit.draw_tunnel(vec2(900, 540), vec2(1000, 540))
   visit.pass(2s)

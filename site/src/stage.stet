@@ -1,43 +1,94 @@
-// The world that's on show, and the loop that moves and draws it.
+// The loop that moves the world and draws it. The world is a local of that loop, because a page
+// copies a var's lists before it changes them, and a sheet has a million bits. So the controls send
+// requests, and read what the loop publishes.
 import browser
+import gpu
 import graphics
-import shading { Vec2, vec2 }
+import router
+import shading { vec2 }
+import widgets/toasts
+import ./exhibit { Exhibit, Request }
 import ./picture/lens { Lens }
 import ./picture/picture { Picture }
-import ./rules/species { Species }
-import ./rules/world { World }
+import ./rules/larva { Stage }
+import ./words
 
 const tick_seconds = 1.0 / 60.0
 
 // A hidden tab gets no frames, and the world doesn't rush to make up for them.
 const longest_frame_seconds = 0.25
 
-pub var world = World(1)
+pub table Pace | speed: F64 {
+  paused       | 0.0
+  steady       | 1.0
+  hurried      | 4.0
+}
+
+pub var has_gpu: Bool? = none
 pub var lens = Lens(vec2(1, 1))
+pub var pace = Pace.steady
+pub var census = Map.of(Stage.all, stage => (stage, 0))
+pub var is_touched = false
 
-pub fn start_tunnel(species: Species, at: Vec2) -> Bool { @world.start_tunnel(species, at) }
-pub fn extend_tunnel(to: Vec2) { @world.extend_tunnel(to) }
-pub fn finish_tunnel() { @world.finish_tunnel() }
+var requests: List<Request> = []
+var picture: Picture? = none
 
-pub fn play(canvas: HTMLCanvasElement) {
-  var picture = Picture(@world)
-  var last_frame = await Window.next_frame(), unspent = tick_seconds / 2.0
+pub fn set_pace(chosen: Pace) { @pace = chosen }
+
+pub fn ask(request: Request) {
+  if @has_gpu == true { @requests.push(request) }
+}
+
+// A browser may take its GPU away, as after a long sleep, and then have none for a while.
+task find_gpu {
   loop {
-    now = await Window.next_frame()
-    unspent += min((now - last_frame) / 1000.0, longest_frame_seconds)
-    last_frame = now
-    while unspent >= tick_seconds {
-      @world.step()
-      unspent -= tick_seconds
+    @has_gpu = await gpu.start()
+    if @has_gpu == true {
+      await gpu.lost()
+      (@has_gpu, @picture) = (none, none)
     }
 
-    fit_to(canvas)
-    picture.draw(canvas, @world, @lens)
+    await sleep(2s)
   }
 }
 
-fn fit_to(canvas: HTMLCanvasElement) {
+pub fn play(canvas: HTMLCanvasElement) {
+  // An address such as "?sheet=7" always gives the same sheet.
+  var exhibit = Exhibit(router.query("sheet")?.to_int() else Random.below(1_000_000))
+  var last_frame = await Window.next_frame(), unspent = tick_seconds / 2.0
+  loop {
+    now = await Window.next_frame()
+    seconds = min((now - last_frame) / 1000.0, longest_frame_seconds)
+    last_frame = now
+    if @has_gpu != true { continue }
+
+    carry_out_requests(edit exhibit)
+    unspent += seconds * @pace.speed
+    while unspent >= tick_seconds {
+      exhibit.step()
+      unspent -= tick_seconds
+    }
+
+    publish(exhibit)
+    draw(canvas, exhibit)
+  }
+}
+
+fn carry_out_requests(edit exhibit: Exhibit) {
+  for request in replace(edit @requests, []) {
+    exhibit.carry_out(request) catch refusal { toasts.show(words.refusal(refusal)) }
+  }
+}
+
+fn publish(exhibit: Exhibit) {
+  @census = Map.of(Stage.all, stage => (stage, exhibit.world.count_at(stage)))
+  @is_touched = exhibit.is_touched
+}
+
+fn draw(canvas: HTMLCanvasElement, exhibit: Exhibit) {
   graphics.resize_to_display(canvas)
   size = vec2(F32(max(canvas.client_width, 1)), F32(max(canvas.client_height, 1)))
   if size != @lens.window { @lens = Lens(size) }
+  if @picture is none { @picture = Picture(exhibit.world) }
+  if edit @picture is some(picture) { picture.draw(canvas, exhibit.world, @lens) }
 }

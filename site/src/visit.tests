@@ -19,9 +19,9 @@ pub data Visit { tab: BrowserTab, twin: World }
 pub fn Visit.new() -> Visit {
   tab = open_blank_tab()
   tab.add_gpu()
-  tab.resize(window_width, window_height)
+  tab.resize(96, 64)
   tab.set_frame_rate(4)
-  tab.visit("/")
+  tab.visit("/?sheet=1")
   wait(frame)
 
   var visit = Visit { tab, twin: World(1) }
@@ -30,15 +30,24 @@ pub fn Visit.new() -> Visit {
 }
 
 // Bites are stamped as they're taken, so drawing has to stay on. A tiny window makes that cheap.
-pub fn Visit.pass(edit self, time: Duration) {
+pub fn Visit.pass(edit self, time: Duration, speed: Int = 1) {
   @tab.resize(96, 64)
   wait(time - frame)
   @tab.resize(window_width, window_height)
   wait(frame)
-  for _ in 0..time.ms() * 60 / 1000 { @twin.step() }
+  for _ in 0..time.ms() * 60 * speed / 1000 { @twin.step() }
+}
+
+// Clicks are much quicker on a coarse screen. It's sharp again once time has passed.
+fn Visit.coarsen(self) { @tab.resize(window_width, window_height, pixel_ratio: 0.25) }
+
+pub fn Visit.click(self, target: Str) {
+  @coarsen()
+  @tab.click(target)
 }
 
 pub fn Visit.point_at(self, point: Vec2) {
+  @coarsen()
   pixel = point + sheet_corner
   @tab.point_at(css("canvas"), F64(pixel.x), F64(pixel.y))
 }

@@ -2,7 +2,7 @@
 import shading { Vec2 }
 import ./disc { Disc }
 import ./habits
-import ./larva { Larva }
+import ./larva { Larva, Stage }
 import ./mother { Mother, boring_ticks, land }
 import ./outline { Outline, natural_knots }
 import ./sheet { Sheet }
@@ -62,6 +62,8 @@ fn World.follow_habits(edit self, index: Size) {
     if arm == 0 { @mothers[index] = mother } else { @mothers.push(mother) }
   }
 }
+
+pub fn World.count_at(self, stage: Stage) -> Int { @larvae.count(larva => larva.stage == stage) }
 
 // Moves everything on by a sixtieth of a second.
 pub fn World.step(edit self) {

@@ -1,0 +1,79 @@
+// The title, the census and the toolbar.
+import icons { Icon }
+import widgets/dialog
+import ./stage { Pace }
+import ./tools { Tool }
+import ./words
+
+pub view Heading() {
+  <header class="heading">
+    <hgroup>
+      <h1>"Under the Bark"</h1>
+      <p class="hint">{words.tool_hint(tools.tool)}</p>
+    </hgroup>
+    <Census/>
+  </header>
+}
+
+view Census() {
+  <dl class="census">
+    for counted, count in stage.census {
+      <div>
+        <dt>{words.stage_name(counted)}</dt>
+        <dd>{count}</dd>
+      </div>
+    }
+  </dl>
+}
+
+pub view Toolbar() {
+  <footer class="toolbar">
+    <div class="segmented" role="group" aria-label="Tool">
+      <ToolButton tool={:beetle(:elm)} icon={icons.bug}/>
+      <ToolButton tool={:beetle(:ash)} icon={icons.bug}/>
+      <ToolButton tool={:beetle(:spruce)} icon={icons.bug}/>
+      <ToolButton tool={:knot} icon={icons.shell}/>
+    </div>
+    <div class="segmented" role="group" aria-label="Pace">
+      <PaceButton pace={:paused} label="Pause" icon={icons.pause}/>
+      <PaceButton pace={:steady} label="Play" icon={icons.play}/>
+      <PaceButton pace={:hurried} label="Hurry" icon={icons.fast_forward}/>
+    </div>
+    <IconButton label="Fresh sheet" icon={icons.rotate_ccw} on.click={await ask_for_fresh_sheet()}/>
+  </footer>
+}
+
+view ToolButton(tool: Tool, icon: icons.Drawing) {
+  <button class="tool" aria-pressed={tools.tool == tool} on.click={tools.choose(tool)}>
+    <Icon name={icon}/>
+    {words.tool_name(tool)}
+  </button>
+}
+
+view PaceButton(pace: Pace, label: Str, icon: icons.Drawing) {
+  <IconButton
+    label={label}
+    icon={icon}
+    aria-pressed={stage.pace == pace}
+    on.click={stage.set_pace(pace)}
+  />
+}
+
+view IconButton(label: Str, icon: icons.Drawing, ...button) {
+  <button class="icon ghost" aria-label={label} data-tip={label} ...><Icon name={icon}/></button>
+}
+
+fn ask_for_fresh_sheet() {
+  if stage.is_touched {
+    question = "Put this sheet aside?"
+    if not await dialog.confirm(
+      question,
+      detail: "What you drew on it will be gone.",
+      accept: "Peel another",
+    ) {
+      return
+    }
+  }
+
+  stage.ask(:fresh_sheet)
+}

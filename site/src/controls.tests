@@ -1,0 +1,56 @@
+import shading { vec2 }
+import test_tabs { css }
+import ./visit { Visit, frame, is_bark, is_dark }
+import ./rules/larva { Stage }
+
+with test_tabs
+
+fn Visit.census(self) -> List<Text> { @tab.texts(css(".census div")) }
+
+fn Visit.expect_true_census(self) {
+  counts = Stage.all.map(counted => @twin.larvae.count(larva => larva.stage == counted))
+  expect @census() == [
+    "Eggs {counts[0]}",
+    "Feeding {counts[1]}",
+    "Crowded out {counts[2]}",
+    "In chambers {counts[3]}",
+    "Flown {counts[4]}",
+  ]
+}
+
+test "the census follows the chosen species, hurried or paused" {
+  set_time_limit(1200s)
+  var visit = Visit()
+  visit.click("Ash")
+  expect visit.tab.has_text(css(".hint"), "ash beetle")
+  visit.draw_tunnel(vec2(880, 540), vec2(1200, 540), species: :ash)
+
+  visit.click("Hurry")
+  visit.pass(7s, speed: 4)
+  visit.expect_true_census()
+  visit.click("Pause")
+  visit.pass(2s, speed: 0)
+  visit.expect_true_census()
+}
+
+test "a knot goes where it's put and keeps mothers out, until a fresh sheet is peeled" {
+  set_time_limit(1200s)
+  var visit = Visit()
+  (tab, knot, tunnel) = (copy visit.tab, vec2(1200, 320), vec2(905, 540))
+  visit.draw_tunnel(vec2(900, 540), vec2(950, 540))
+  visit.click("Knot")
+  visit.drag(knot, knot)
+  visit.pass(1s)
+  expect visit.color_at(knot).g < 100 and is_dark(visit.color_at(tunnel))
+
+  visit.drag(tunnel, tunnel)
+  expect tab.is_visible("A knot needs a clear patch of bark.")
+  visit.click("Elm")
+  visit.drag(knot, knot)
+  expect tab.is_visible("A mother needs uneaten bark to bore into.")
+
+  visit.click("Fresh sheet")
+  visit.click("Peel another")
+  visit.pass(frame)
+  expect is_bark(visit.color_at(knot)) and is_bark(visit.color_at(tunnel))
+}
