@@ -8,13 +8,13 @@ with test_tabs
 test "the sheet has its knots and its crust, and lies on the forest floor" {
   set_time_limit(1200s)
   visit = Visit()
-  for knot in visit.twin.knots {
+  for knot in visit.twin.world.knots {
     expect visit.color_at(knot.center()).g < 100
     expect is_bark(visit.color_at(knot.center() + vec2(knot.radius() + 30, 0)))
   }
 
   var edge = vec2(680, 0)
-  while visit.twin.outline.inset(edge) < 0 { edge.y += 1 }
+  while visit.twin.world.outline.inset(edge) < 0 { edge.y += 1 }
   expect visit.color_at(edge + vec2(0, 4)).r > 135
   crust = visit.color_at(edge - vec2(0, 4))
   expect crust.g < crust.r < 135
@@ -25,18 +25,18 @@ test "the sheet has its knots and its crust, and lies on the forest floor" {
 test "a drawn nursery shows every stage of a beetle's life" {
   set_time_limit(1200s)
   var visit = Visit()
-  expect is_bark(visit.color_at(vec2(940, 540)))
-  visit.draw_tunnel(vec2(900, 540), vec2(1150, 540))
+  expect is_bark(visit.color_at(vec2(1040, 540)))
+  visit.draw_tunnel(vec2(1000, 540), vec2(1200, 540))
   visit.pass(3s)
-  expect is_dark(visit.color_at(vec2(940, 540)))
-  expect is_rusty(visit.color_at(vec2(983, 541)))  // The mother has bored 90 bits.
-  expect is_pale(visit.color_at(vec2(1150, 540)))  // This is the last dot of her route.
-  expect is_bark(visit.color_at(vec2(1160, 540)))
+  expect is_dark(visit.color_at(vec2(1040, 540)))
+  expect is_rusty(visit.color_at(vec2(1083, 541)))  // The mother has bored 90 bits.
+  expect is_pale(visit.color_at(vec2(1200, 540)))   // This is the last dot of her route.
+  expect is_bark(visit.color_at(vec2(1210, 540)))
   for egg in visit.some_larvae(:egg) { expect is_pale(visit.color_at(egg.head.center())) }
 
   visit.pass(12s)
   for grub in visit.some_larvae(:feeding) {
-    bites = visit.twin.sheet.galleries[grub.gallery].bites
+    bites = visit.twin.world.sheet.galleries[grub.gallery].bites
     expect is_pale(visit.color_at(bites[bites.size - 4].center()))
     expect is_dark(visit.color_at(bites[bites.size - 20].center()))
   }
@@ -49,22 +49,31 @@ test "a drawn nursery shows every stage of a beetle's life" {
   }
 
   visit.pass(13s)
-  fliers =
-    beetles.all_in(visit.twin).filter(beetle => 15 < beetle.altitude < 35 and not beetle.is_shadow)
+  fliers = beetles.all_in(visit.twin.world)
+    .filter(beetle => 15 < beetle.altitude < 35 and not beetle.is_shadow)
   expect is_rusty(visit.color_at(fliers[0].center - fliers[0].facing * fliers[0].size))
-  gone = visit.twin.larvae.filter(larva => larva.stage is :flown and larva.rest == 0)
+  gone = visit.twin.world.larvae.filter(larva => larva.stage is :flown and larva.rest == 0)
   expect visit.color_at(gone[0].head.center()).r < 20
   expect is_rusty(visit.color_at(gone[0].head.center() + vec2(2.4, 3.2)))
+}
+
+test "a wild mother is seen flying in" {
+  set_time_limit(1200s)
+  var visit = Visit()
+  visit.pass(4s)
+  mother = beetles.all_in(visit.twin.world).last() else panic("there are no beetles")
+  expect visit.twin.world.arrival is not none and mother.altitude > 10
+  expect is_rusty(visit.color_at(mother.center - mother.facing * mother.size))
 }
 
 test "the galleries come back after the GPU has been lost" {
   set_time_limit(1200s)
   var visit = Visit()
-  visit.draw_tunnel(vec2(900, 540), vec2(1000, 540))
+  visit.draw_tunnel(vec2(1000, 540), vec2(1100, 540))
   visit.pass(2s)
   visit.tab.lose_gpu(missing_for: 1s)
   visit.pass(4s)
-  expect is_dark(visit.color_at(vec2(920, 540))) and is_bark(visit.color_at(vec2(1020, 540)))
+  expect is_dark(visit.color_at(vec2(1020, 540))) and is_bark(visit.color_at(vec2(1120, 540)))
 }
 
 test "a browser with no GPU is told so" {

@@ -39,6 +39,15 @@ pub view Toolbar() {
       <PaceButton pace={:steady} label="Play" icon={icons.play}/>
       <PaceButton pace={:hurried} label="Hurry" icon={icons.fast_forward}/>
     </div>
+    <label class="wild">
+      <input
+        type="checkbox"
+        role="switch"
+        checked={stage.welcomes_wild}
+        on.change={stage.ask(:welcome_wild(checked))}
+      />
+      "Wild beetles"
+    </label>
     <IconButton label="Fresh sheet" icon={icons.rotate_ccw} on.click={await ask_for_fresh_sheet()}/>
   </footer>
 }

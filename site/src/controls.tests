@@ -8,7 +8,7 @@ with test_tabs
 fn Visit.census(self) -> List<Text> { @tab.texts(css(".census div")) }
 
 fn Visit.expect_true_census(self) {
-  counts = Stage.all.map(counted => @twin.larvae.count(larva => larva.stage == counted))
+  counts = Stage.all.map(counted => @twin.world.larvae.count(larva => larva.stage == counted))
   expect @census() == [
     "Eggs {counts[0]}",
     "Feeding {counts[1]}",
@@ -23,21 +23,26 @@ test "the census follows the chosen species, hurried or paused" {
   var visit = Visit()
   visit.click("Ash")
   expect visit.tab.has_text(css(".hint"), "ash beetle")
-  visit.draw_tunnel(vec2(880, 540), vec2(1200, 540), species: :ash)
+  visit.draw_tunnel(vec2(1000, 540), vec2(1220, 540), species: :ash)
 
+  visit.click("Pause")
+  visit.pass(2s, speed: 0)
+  visit.expect_true_census()
   visit.click("Hurry")
   visit.pass(7s, speed: 4)
   visit.expect_true_census()
-  visit.click("Pause")
-  visit.pass(2s, speed: 0)
+  visit.click("Wild beetles")
+  visit.twin.carry_out(:welcome_wild(false))
+  visit.pass(7s, speed: 4)
+  expect visit.census()[0] == "Eggs 0" and not visit.tab.is_checked("Wild beetles")
   visit.expect_true_census()
 }
 
 test "a knot goes where it's put and keeps mothers out, until a fresh sheet is peeled" {
   set_time_limit(1200s)
   var visit = Visit()
-  (tab, knot, tunnel) = (copy visit.tab, vec2(1200, 320), vec2(905, 540))
-  visit.draw_tunnel(vec2(900, 540), vec2(950, 540))
+  (tab, knot, tunnel) = (copy visit.tab, vec2(1200, 320), vec2(1005, 540))
+  visit.draw_tunnel(vec2(1000, 540), vec2(1050, 540))
   visit.click("Knot")
   visit.drag(knot, knot)
   visit.pass(1s)

@@ -9,14 +9,36 @@ pub type Request =
   | extend_tunnel(to: Vec2)
   | finish_tunnel
   | add_knot(at: Vec2)
+  | welcome_wild(Bool)
   | fresh_sheet
 
 pub type Refusal = no_room_for_mother | no_room_for_knot
 
-// `is_touched` says whether the visitor has added anything to this sheet.
-pub type Exhibit { pub readonly world: World, pub readonly is_touched: Bool = false }
+const ticks_per_second = 60
+const head_start = 23 * ticks_per_second
+const wild_interval = 13 * ticks_per_second
+
+// Wild mothers stay away this long after a visitor has acted, to leave them the room.
+const visitors_turn = 45 * ticks_per_second
+
+// `is_touched` says whether the visitor has added anything to this sheet. `wait` is the ticks until
+// the next wild mother comes, and `invited` is how many have.
+pub type Exhibit {
+  pub readonly world: World,
+  pub readonly is_touched: Bool = false,
+  pub readonly welcomes_wild: Bool = true,
+  wait: Size = 0,
+  invited: Size = 0,
+}
 
 pub fn Exhibit.new(seed: Int) -> Exhibit { Exhibit { world: World(seed) } }
+
+// A sheet whose first nurseries are under way, so that there's something to see at once.
+pub fn Exhibit.opening(seed: Int) -> Exhibit {
+  var exhibit = Exhibit(seed)
+  for _ in 0..head_start { exhibit.step() }
+  exhibit
+}
 
 pub fn Exhibit.carry_out(edit self, request: Request) {
   match request {
@@ -24,13 +46,18 @@ pub fn Exhibit.carry_out(edit self, request: Request) {
     :extend_tunnel(to) => @world.extend_tunnel(to)
     :finish_tunnel => @world.finish_tunnel()
     :add_knot(at) => @add_knot(at)
-    :fresh_sheet => self = Exhibit(@world.seed +% 1)
+    :welcome_wild(are_welcome) => (@welcomes_wild, @wait) = (are_welcome, 0)
+    :fresh_sheet => @peel_next_sheet(visitors_turn)
   }
+}
+
+fn Exhibit.peel_next_sheet(edit self, wait: Size) {
+  self = Exhibit { world: World(@world.seed +% 1), welcomes_wild: @welcomes_wild, wait }
 }
 
 fn Exhibit.start_tunnel(edit self, species: Species, at: Vec2) {
   if not @world.start_tunnel(species, at) { fail Refusal.no_room_for_mother }
-  @is_touched = true
+  (@is_touched, @wait) = (true, visitors_turn)
 }
 
 // A knot that doesn't fit is tried again at smaller sizes.
@@ -41,7 +68,16 @@ fn Exhibit.add_knot(edit self, at: Vec2) {
     if radius < 8 { fail Refusal.no_room_for_knot }
   }
 
-  @is_touched = true
+  (@is_touched, @wait) = (true, visitors_turn)
 }
 
-pub fn Exhibit.step(edit self) { @world.step() }
+pub fn Exhibit.step(edit self) {
+  @world.step()
+  if not @welcomes_wild { return }
+  if @wait > 0 { @wait -= 1 } else { @invite_wild_mother() }
+}
+
+fn Exhibit.invite_wild_mother(edit self) {
+  if @world.invite(Species.all[@invited % Species.all.size]) { @invited += 1 }
+  @wait = wild_interval
+}

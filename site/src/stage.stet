@@ -29,6 +29,7 @@ pub var lens = Lens(vec2(1, 1))
 pub var pace = Pace.steady
 pub var census = Map.of(Stage.all, stage => (stage, 0))
 pub var is_touched = false
+pub var welcomes_wild = true
 
 var requests: List<Request> = []
 var picture: Picture? = none
@@ -54,7 +55,7 @@ task find_gpu {
 
 pub fn play(canvas: HTMLCanvasElement) {
   // An address such as "?sheet=7" always gives the same sheet.
-  var exhibit = Exhibit(router.query("sheet")?.to_int() else Random.below(1_000_000))
+  var exhibit = Exhibit.opening(router.query("sheet")?.to_int() else Random.below(1_000_000))
   var last_frame = await Window.next_frame(), unspent = tick_seconds / 2.0
   loop {
     now = await Window.next_frame()
@@ -83,6 +84,7 @@ fn carry_out_requests(edit exhibit: Exhibit) {
 fn publish(exhibit: Exhibit) {
   @census = Map.of(Stage.all, stage => (stage, exhibit.world.count_at(stage)))
   @is_touched = exhibit.is_touched
+  @welcomes_wild = exhibit.welcomes_wild
 }
 
 fn draw(canvas: HTMLCanvasElement, exhibit: Exhibit) {

@@ -2,9 +2,9 @@
 // moves it in step, so a test knows where each creature ought to be drawn.
 import shading { Vec2, vec2 }
 import test_tabs { BrowserTab, TestColor, css, open_blank_tab, wait }
+import ./exhibit { Exhibit }
 import ./rules/larva { Larva, Stage }
 import ./rules/species { Species }
-import ./rules/world { World }
 
 // In a window of this size a bit of bark is one pixel, and the sheet's corner is at `sheet_corner`.
 const window_width = 1376
@@ -14,7 +14,7 @@ pub const sheet_corner = vec2(8, 56)
 // A GPU that's drawn in software is slow, so these tests have only four frames a second.
 pub const frame = 250ms
 
-pub data Visit { tab: BrowserTab, twin: World }
+pub data Visit { tab: BrowserTab, twin: Exhibit }
 
 pub fn Visit.new() -> Visit {
   tab = open_blank_tab()
@@ -22,9 +22,8 @@ pub fn Visit.new() -> Visit {
   tab.resize(96, 64)
   tab.set_frame_rate(4)
   tab.visit("/?sheet=1")
-  wait(frame)
 
-  var visit = Visit { tab, twin: World(1) }
+  var visit = Visit { tab, twin: Exhibit.opening(1) }
   visit.pass(frame)
   visit
 }
@@ -61,9 +60,9 @@ pub fn Visit.drag(self, from: Vec2, to: Vec2) {
 
 pub fn Visit.draw_tunnel(edit self, from: Vec2, to: Vec2, species: Species = :elm) {
   @drag(from, to)
-  expect @twin.start_tunnel(species, from)
-  @twin.extend_tunnel(to)
-  @twin.finish_tunnel()
+  @twin.carry_out(:start_tunnel(species, from))
+  @twin.carry_out(:extend_tunnel(to))
+  @twin.carry_out(:finish_tunnel)
 }
 
 pub fn Visit.color_at(self, point: Vec2) -> TestColor { @pixel(point + sheet_corner) }
@@ -72,9 +71,11 @@ pub fn Visit.pixel(self, pixel: Vec2) -> TestColor {
   @tab.color_at(css("canvas"), F64(pixel.x), F64(pixel.y))
 }
 
-// The first few larvae that are at a stage. There has to be at least one.
+// The newest nursery's first few larvae that are at a stage. There has to be at least one.
 pub fn Visit.some_larvae(self, stage: Stage) -> List<Larva> {
-  var found = @twin.larvae.filter(larva => larva.stage == stage)
+  mother = @twin.world.mothers.last() else panic("there's no nursery")
+  var found =
+    @twin.world.larvae.filter(larva => larva.stage == stage and larva.gallery > mother.gallery)
   expect not found.is_empty()
   found.truncate(4)
   found

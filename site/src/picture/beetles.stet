@@ -4,6 +4,7 @@ import shading {
 }
 import ../rules/larva { Larva, flying_ticks, pupating_ticks }
 import ../rules/mother { Mother, tunnel_radius }
+import ../rules/wild { Arrival, approach_ticks }
 import ../rules/world { World }
 import ./lens { Lens }
 import ./paint { coverage, distance_to_line, sunward }
@@ -31,9 +32,10 @@ pub fn all_in(world: World) -> List<Beetle> {
   var beetles = world.mothers.map(boring), fliers = List<Beetle>()
   for larva in world.larvae {
     if larva.stage is :pupa { beetles.push(pupating(larva)) }
-    if larva.stage is :flown and larva.rest > 0 { fliers.push(flying(larva)) }
+    if larva.stage is :flown and larva.rest > 0 { fliers.push(leaving(larva)) }
   }
 
+  if world.arrival is some(arrival) { fliers.push(landing(arrival)) }
   beetles + fliers.map(shadow_of) + fliers
 }
 
@@ -57,15 +59,26 @@ fn pupating(larva: Larva) -> Beetle {
   }
 }
 
-// It gathers speed along a curve of its own, and looms larger as it rises.
-fn flying(larva: Larva) -> Beetle {
-  progress = 1 - F32(larva.rest) / flying_ticks
-  turn = (random(larva.gallery) - 0.5) * 3 * progress
+fn leaving(larva: Larva) -> Beetle {
+  curve = (random(larva.gallery) - 0.5) * 3
+  in_flight(pupating(larva), 1 - F32(larva.rest) / flying_ticks, curve)
+}
+
+// A landing is a flight that's played backward.
+fn landing(arrival: Arrival) -> Beetle {
+  landed = Beetle { center: arrival.at, facing: direction(arrival.at.x), size: tunnel_radius }
+  beetle = in_flight(landed, F32(arrival.ticks_left) / approach_ticks, 1)
+  Beetle { ..beetle, facing: beetle.facing * -1 }
+}
+
+// As `progress` goes from 0 to 1, a beetle gathers speed along a curve and looms larger.
+fn in_flight(grounded: Beetle, progress: F32, curve: F32) -> Beetle {
+  bearing = grounded.facing.rotate(direction(curve * progress))
   Beetle {
-    center: larva.head.center() + direction(larva.heading + turn) * (progress * progress * 380),
-    facing: direction(larva.heading + turn * 1.5),
-    size: larva.head.radius() * (0.45 + progress * 1.1),
-    gait: F32(larva.rest) * 1.9,
+    center: grounded.center + bearing * (progress * progress * 380),
+    facing: grounded.facing.rotate(direction(curve * progress * 1.5)),
+    size: grounded.size * (1 + progress * 2.4),
+    gait: progress * 380,
     altitude: progress * 45,
     opacity: smoothstep(1, 0.8, progress),
   }

@@ -1,6 +1,7 @@
 // The tunnels that each kind of beetle bores when nobody draws one for her. The grain runs along x.
 import math { pi, tau }
 import shading { Vec2, direction, noise, random, vec2 }
+import ./outline { sheet_size }
 import ./species { Species }
 
 const point_spacing: F32 = 4
@@ -9,10 +10,15 @@ const point_spacing: F32 = 4
 pub fn natural_routes(species: Species, hall: Vec2, seed: Int) -> List<List<Vec2>> {
   (tilt, size) = (random(seed) - 0.5, random(seed + 1))
   match species {
-    :elm => [arm(hall, tilt * 0.5 + if seed % 2 == 0 { 0 } else { pi }, 120 + size * 60, 0)]
+    :elm => [arm(hall, inward_from(hall) + tilt * 0.5, 160 + size * 60, 0)]
     :ash => List.filled_by(2, k => arm(hall, tilt * 0.4 + (F32(k) + 0.5) * pi, 95 + size * 35, 0))
     :spruce => star(hall, 3 + seed.floor_mod(3), tilt * tau, 105 + size * 40)
   }
+}
+
+// The heading along the grain that has more of the sheet ahead of it.
+pub fn inward_from(point: Vec2) -> F32 {
+  if point.x < sheet_size.x / 2 { 0 } else { pi }
 }
 
 fn star(hall: Vec2, arms: Size, turn: F32, length: F32) -> List<List<Vec2>> {

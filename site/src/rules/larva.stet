@@ -96,7 +96,13 @@ pub fn Larva.feel(self, sheet: Sheet) -> List<Int> {
 }
 
 fn Larva.room_if_open(self, sheet: Sheet, way: Way, felt: [Int]) -> Int? {
-  if sheet.fits(@gallery, @bite_toward(way)) { senses.room_toward(way, felt) } else { none }
+  if @can_go(sheet, way) { senses.room_toward(way, felt) } else { none }
+}
+
+// A bite has to hold some fresh bark, or a trapped larva would circle in its own tunnel forever.
+fn Larva.can_go(self, sheet: Sheet, way: Way) -> Bool {
+  bite = @bite_toward(way)
+  sheet.fits(@gallery, bite) and sheet.has_under(bite, bit => bit is :bark)
 }
 
 fn Larva.heading_toward(self, way: Way) -> F32 {

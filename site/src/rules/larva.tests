@@ -71,3 +71,11 @@ test "an egg isn't laid against another gallery" {
   expect lay_egg(edit sheet, :elm, vec2(400, 403), 0) is none
   expect sheet.galleries.size == 1
 }
+
+test "a larva in a round pocket doesn't circle in its own tunnel forever" {
+  radius = each(6..16)
+  var sheet = Sheet((x, y) => (x - 400).pow(2) + (y - 400).pow(2) < radius * radius)
+  var larva = egg_at(edit sheet, 400, 400)
+  for _ in 0..6000 { larva.step(edit sheet) }
+  expect larva.stage is not :feeding
+}

@@ -25,16 +25,17 @@ pub fn feeler_angle(feeler: Int) -> F32 { F32(feeler - feeler_count / 2) * feele
 pub fn feel(sheet: Sheet, head: Vec2, heading: F32, radius: F32) -> List<Int> {
   List.filled_by(feeler_count, feeler => {
     toward = direction(heading + feeler_angle(feeler))
-    bark_along(sheet, head + toward * (radius + 1), toward)
+    bark_along(sheet, head + toward * (radius + 1), toward, feeler_reach)
   })
 }
 
-fn bark_along(sheet: Sheet, from: Vec2, toward: Vec2) -> Int {
-  for distance in 0..feeler_reach {
+// How many bits of uneaten bark lie in an unbroken line, up to `reach`.
+pub fn bark_along(sheet: Sheet, from: Vec2, toward: Vec2, reach: Int) -> Int {
+  for distance in 0..reach {
     if sheet.under(from + toward * F32(distance)) is not :bark { return distance }
   }
 
-  feeler_reach
+  reach
 }
 
 // The room in one direction is what the feelers around it find, and the nearest count most. They

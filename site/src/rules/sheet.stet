@@ -165,7 +165,7 @@ pub fn Sheet.harden(edit self, disc: Disc) -> Bool {
   claim every at, was in old @bits { @bits[at] == was or (was == :bark and @bits[at] == :hard) }
   claim identical(@galleries, old @galleries)
 
-  if not @is_all_bark(disc) { return false }
+  if @has_under(disc, bit => bit is not :bark) { return false }
   for y in disc.top()..disc.bottom() {
     for x in disc.left()..disc.right() {
       if disc.covers(x, y) and bit_at(@bits, x, y) is :bark { @bits[y * width + x] = :hard }
@@ -175,14 +175,15 @@ pub fn Sheet.harden(edit self, disc: Disc) -> Bool {
   true
 }
 
-pub fn Sheet.is_all_bark(self, disc: Disc) -> Bool {
+// Whether any bit that the disc covers passes a test.
+pub fn Sheet.has_under(self, disc: Disc, passes: fn(Bit) -> Bool) -> Bool {
   for y in disc.top()..disc.bottom() {
     for x in disc.left()..disc.right() {
-      if disc.covers(x, y) and @at(x, y) is not :bark { return false }
+      if disc.covers(x, y) and passes(@at(x, y)) { return true }
     }
   }
 
-  true
+  false
 }
 
 pub fn Gallery.is_full(self) -> Bool { @full_meal is some(meal) and @eaten >= meal }

@@ -7,6 +7,7 @@ import ./mother { Mother, boring_ticks, land }
 import ./outline { Outline, natural_knots }
 import ./sheet { Sheet }
 import ./species { Species }
+import ./wild { Arrival, plan_arrival }
 
 // `guided` is the index of the mother whose tunnel is being drawn.
 pub type World {
@@ -16,6 +17,7 @@ pub type World {
   pub readonly knots: List<Disc> = [],
   pub readonly mothers: List<Mother> = [],
   pub readonly guided: Size? = none,
+  pub readonly arrival: Arrival? = none,
   pub readonly larvae: List<Larva> = [],
   pub readonly ticks: Size = 0,
 }
@@ -53,6 +55,25 @@ pub fn World.finish_tunnel(edit self) {
   if not @mothers[index].has_been_led() { @follow_habits(index) }
 }
 
+// Has a wild mother fly in, or returns false if she finds no room.
+pub fn World.invite(edit self, species: Species) -> Bool {
+  if @arrival is none {
+    @arrival = plan_arrival(@sheet, species, @seed *% 1009 +% @ticks)
+  }
+
+  @arrival is not none
+}
+
+fn World.bring_in_arrival(edit self) {
+  arrival = @arrival.take() else return
+  if arrival.ticks_left > 0 {
+    @arrival = Arrival { ..arrival, ticks_left: arrival.ticks_left - 1 }
+  } else if land(edit @sheet, arrival.species, arrival.at) is some(mother) {
+    @mothers.push(mother)
+    @follow_habits(@mothers.size - 1)
+  }
+}
+
 // Each arm of a nursery is bored by a mother of its own, and they all share one gallery.
 fn World.follow_habits(edit self, index: Size) {
   first = copy @mothers[index]
@@ -65,9 +86,17 @@ fn World.follow_habits(edit self, index: Size) {
 
 pub fn World.count_at(self, stage: Stage) -> Int { @larvae.count(larva => larva.stage == stage) }
 
+// Whether everything that lives here has finished.
+pub fn World.is_still(self) -> Bool {
+  @arrival is none
+    and @mothers.all(mother => mother.has_stopped())
+    and @larvae.all(larva => larva.stage is :crowded_out | :flown and larva.rest == 0)
+}
+
 // Moves everything on by a sixtieth of a second.
 pub fn World.step(edit self) {
   @ticks += 1
+  @bring_in_arrival()
   if @ticks % boring_ticks == 0 { @bore_tunnels() }
   for edit larva in @larvae { larva.step(edit @sheet) }
 }

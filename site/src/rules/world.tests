@@ -51,18 +51,21 @@ test "after a tap, even a shaky one, each species bores its own shape" {
   expect fewest <= world.mothers.size <= most
 }
 
-test "in a whole nursery, the well fed get chambers and the crowded end early" {
-  var world = plain_world()
-  world.draw_tunnel(each(Species.elm, Species.ash, Species.spruce), [vec2(680, 400)])
-  world.run(60)
-
+fn expect_fair_endings(world: World) {
   for larva in world.larvae {
     gallery = world.sheet.galleries[larva.gallery]
     expect larva.stage
       == if gallery.eaten >= larva.species.full_meal { :flown } else { :crowded_out }
     expect (gallery.chamber is not none) == (larva.stage == :flown)
   }
+}
 
+test "in a whole nursery, the well fed get chambers and the crowded end early" {
+  var world = plain_world()
+  world.draw_tunnel(each(Species.elm, Species.ash, Species.spruce), [vec2(680, 400)])
+  world.run(60)
+
+  expect_fair_endings(world)
   expect world.larvae.count(larva => larva.stage == :flown) >= 20
   expect world.larvae.count(larva => larva.stage == :crowded_out) >= 3
 }
@@ -91,4 +94,19 @@ test "the bark ends where the outline does, and has four knots" {
       expect (world.sheet.at(x, y) == :bark) == (is_inside and not is_knot)
     }
   }
+}
+
+// Mothers land in quick succession until there's no room, which makes for the worst crowding.
+fn overrun_world(seed: Int) -> World {
+  var world = World(seed)
+  while world.invite(Species.all[world.ticks / 180 % 3]) { world.run(3) }
+  world.run(70)
+  world
+}
+
+test "on an overrun sheet, every larva ends, and has a chamber just if it ate its fill" {
+  set_time_limit(120s)
+  world = overrun_world(each(1..7))
+  expect world.is_still() and world.larvae.size > 500
+  expect_fair_endings(world)
 }

@@ -1,0 +1,39 @@
+import shading { vec2 }
+
+fn Exhibit.run(edit self, seconds: Int) {
+  for _ in 0..seconds * 60 { @step() }
+}
+
+test "the page opens on nurseries that are half grown" {
+  exhibit = Exhibit.opening(each(1..8))
+  expect exhibit.world.count_at(:feeding) >= 25 and not exhibit.is_touched
+}
+
+test "wild mothers keep coming, unless they're turned away" {
+  var welcoming = Exhibit(3), closed = Exhibit(3)
+  closed.carry_out(:welcome_wild(false))
+  closed.carry_out(:fresh_sheet)
+  welcoming.run(50)
+  closed.run(100)
+  for species in Species.all {
+    expect welcoming.world.mothers.any(it => it.species == species)
+  }
+
+  expect closed.world.mothers.is_empty()
+}
+
+test "wild mothers leave the sheet to a visitor who's drawing" {
+  var exhibit = Exhibit(1)
+  exhibit.carry_out(:start_tunnel(:elm, vec2(600, 400)))
+  exhibit.run(40)
+  expect exhibit.world.mothers.size == 1
+  exhibit.run(10)
+  expect exhibit.world.mothers.size > 1
+}
+
+test "a refused request leaves the sheet untouched" {
+  var exhibit = Exhibit(1)
+  expect exhibit.carry_out(:start_tunnel(:ash, vec2(-50, 400))) fails Refusal.no_room_for_mother
+  expect exhibit.carry_out(:add_knot(vec2(1e9, 400))) fails Refusal.no_room_for_knot
+  expect not exhibit.is_touched
+}
