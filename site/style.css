@@ -22,12 +22,14 @@ canvas { position: fixed; inset: 0; width: 100%; height: 100%; touch-action: non
   pointer-events: none;
 }
 
+.inked .heading { color: #171a26; background: none; text-shadow: 0 0 4px #f6eeda, 0 0 8px #f6eeda; }
+
 .heading h1 { margin: 0; font-size: 1.6rem; font-weight: 500; line-height: 1.15; }
-.hint { margin: 0; color: #e6d8ba; }
+.hint { margin: 0; opacity: 0.9; color: inherit; }
 
 .census { display: flex; gap: 1.5rem; margin: 0; white-space: nowrap; }
 .census div { display: flex; flex-direction: column-reverse; align-items: center; min-width: 2.5rem; }
-.census dt { font-size: 0.75rem; color: #e6d8ba; }
+.census dt { font-size: 0.75rem; opacity: 0.9; color: inherit; }
 .census dd { margin: 0; font: 1.4rem/1.3 var(--font-heading); font-variant-numeric: lining-nums tabular-nums; }
 
 .toolbar {
@@ -48,6 +50,8 @@ canvas { position: fixed; inset: 0; width: 100%; height: 100%; touch-action: non
 }
 
 .toolbar .segmented [aria-pressed=true] { color: #241505; background: #ecc585; }
+
+.ink { min-width: 5.5rem; }
 
 .toasts { --toasts-inset: auto 1rem 6.5rem auto; }
 

@@ -8,7 +8,7 @@ import ./stage
 import ./tools
 
 view Page() {
-  <main class="dark">
+  <main class="dark" class.inked={stage.rolled > 0.5}>
     <canvas
       role="img"
       aria-label="The inside of a sheet of bark, where beetle larvae tunnel away from their mothers."

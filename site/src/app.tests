@@ -1,7 +1,7 @@
 import shading { vec2 }
-import test_tabs { open_tab }
+import test_tabs { becomes_true, open_tab }
 import ./picture/beetles
-import ./visit { Visit, is_bark, is_dark, is_pale, is_rusty }
+import ./visit { Visit, is_bark, is_dark, is_ink, is_pale, is_rusty }
 
 with test_tabs
 
@@ -64,6 +64,33 @@ test "a wild mother is seen flying in" {
   mother = beetles.all_in(visit.twin.world).last() else panic("there are no beetles")
   expect visit.twin.world.arrival is not none and mother.altitude > 10
   expect is_rusty(visit.color_at(mother.center - mother.facing * mother.size))
+}
+
+test "the roller turns the sheet into a woodcut, which can be saved and washed off" {
+  set_time_limit(1200s)
+  var visit = Visit()
+  (tunnel, left, right) = (visit.twin.world.mothers[0].trail[30], vec2(150, 300), vec2(1200, 400))
+
+  visit.click("Ink")
+  visit.pass(1250ms)
+  expect is_ink(visit.color_at(left)) and is_bark(visit.color_at(right))
+  expect is_ink(visit.color_at(vec2(700, 150)))  // This is the front of the roller.
+
+  visit.pass(1500ms)
+  expect is_ink(visit.color_at(right))
+  expect is_pale(visit.color_at(tunnel)) and is_pale(visit.color_at(vec2(680, -20)))
+  pupae = visit.twin.world.larvae.filter(larva => larva.stage is :pupa)
+  expect is_rusty(visit.color_at(pupae[0].head.center()))
+
+  visit.click("Wash")
+  visit.pass(3s)
+  expect is_bark(visit.color_at(left)) and is_dark(visit.color_at(tunnel))
+
+  visit.click("Save a print")
+  expect becomes_true(5s, () => visit.tab.downloads().size == 1)
+  print = visit.tab.downloads()[0]
+  expect print.name == "under-the-bark-1.png" and print.body.be32(16) == 3000
+  expect print.body.size > 1_000_000  // A blank picture would be far smaller.
 }
 
 test "the galleries come back after the GPU has been lost" {

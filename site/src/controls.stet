@@ -1,6 +1,7 @@
 // The title, the census and the toolbar.
 import icons { Icon }
 import widgets/dialog
+import ./printing
 import ./stage { Pace }
 import ./tools { Tool }
 import ./words
@@ -48,6 +49,11 @@ pub view Toolbar() {
       />
       "Wild beetles"
     </label>
+    <button class="primary ink" on.click={stage.ask(:ink(not stage.is_inked))}>
+      <Icon name={icons.paint_roller}/>
+      if stage.is_inked { "Wash" } else { "Ink" }
+    </button>
+    <IconButton label="Save a print" icon={icons.download} on.click={printing.save_print()}/>
     <IconButton label="Fresh sheet" icon={icons.rotate_ccw} on.click={await ask_for_fresh_sheet()}/>
   </footer>
 }

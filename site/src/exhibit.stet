@@ -10,6 +10,7 @@ pub type Request =
   | finish_tunnel
   | add_knot(at: Vec2)
   | welcome_wild(Bool)
+  | ink(Bool)
   | fresh_sheet
 
 pub type Refusal = no_room_for_mother | no_room_for_knot
@@ -21,12 +22,16 @@ const wild_interval = 13 * ticks_per_second
 // Wild mothers stay away this long after a visitor has acted, to leave them the room.
 const visitors_turn = 45 * ticks_per_second
 
+// A finale is a print that the exhibit makes by itself, before it goes on to the next sheet.
+type Look = natural | print | finale
+
 // `is_touched` says whether the visitor has added anything to this sheet. `wait` is the ticks until
 // the next wild mother comes, and `invited` is how many have.
 pub type Exhibit {
   pub readonly world: World,
   pub readonly is_touched: Bool = false,
   pub readonly welcomes_wild: Bool = true,
+  look: Look = :natural,
   wait: Size = 0,
   invited: Size = 0,
 }
@@ -40,6 +45,8 @@ pub fn Exhibit.opening(seed: Int) -> Exhibit {
   exhibit
 }
 
+pub fn Exhibit.is_inked(self) -> Bool { @look is not :natural }
+
 pub fn Exhibit.carry_out(edit self, request: Request) {
   match request {
     :start_tunnel(species, at) => @start_tunnel(species, at)
@@ -47,6 +54,7 @@ pub fn Exhibit.carry_out(edit self, request: Request) {
     :finish_tunnel => @world.finish_tunnel()
     :add_knot(at) => @add_knot(at)
     :welcome_wild(are_welcome) => (@welcomes_wild, @wait) = (are_welcome, 0)
+    :ink(is_inked) => @look = if is_inked { :print } else { :natural }
     :fresh_sheet => @peel_next_sheet(visitors_turn)
   }
 }
@@ -78,6 +86,19 @@ pub fn Exhibit.step(edit self) {
 }
 
 fn Exhibit.invite_wild_mother(edit self) {
-  if @world.invite(Species.all[@invited % Species.all.size]) { @invited += 1 }
   @wait = wild_interval
+  if @look is not :finale and @world.invite(Species.all[@invited % Species.all.size]) {
+    @invited += 1
+  } else if @world.is_still() and not @is_touched {
+    @wind_up()
+  }
+}
+
+// A full sheet is inked, shown for a while and replaced, unless the visitor inked it.
+fn Exhibit.wind_up(edit self) {
+  match @look {
+    :natural => @look = :finale
+    :finale => @peel_next_sheet(0)
+    :print => {}
+  }
 }

@@ -37,3 +37,21 @@ test "a refused request leaves the sheet untouched" {
   expect exhibit.carry_out(:add_knot(vec2(1e9, 400))) fails Refusal.no_room_for_knot
   expect not exhibit.is_touched
 }
+
+test "left alone, a full sheet is inked and then replaced" {
+  set_time_limit(120s)
+  var exhibit = Exhibit(1)
+  while not exhibit.is_inked() and exhibit.world.ticks < 60 * 600 { exhibit.step() }
+  expect exhibit.is_inked() and exhibit.world.is_still() and exhibit.world.seed == 1
+  exhibit.run(14)
+  expect not exhibit.is_inked() and exhibit.world.seed == 2
+}
+
+test "a sheet that a visitor has drawn on or inked is never replaced" {
+  set_time_limit(120s)
+  var exhibit = Exhibit(1)
+  at = vec2(600, 400)
+  exhibit.carry_out(each(Request.start_tunnel(:elm, at), Request.add_knot(at), Request.ink(true)))
+  exhibit.run(620)
+  expect exhibit.world.seed == 1
+}

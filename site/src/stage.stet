@@ -5,7 +5,7 @@ import browser
 import gpu
 import graphics
 import router
-import shading { vec2 }
+import shading { saturate, vec2 }
 import widgets/toasts
 import ./exhibit { Exhibit, Request }
 import ./picture/lens { Lens }
@@ -18,6 +18,8 @@ const tick_seconds = 1.0 / 60.0
 // A hidden tab gets no frames, and the world doesn't rush to make up for them.
 const longest_frame_seconds = 0.25
 
+const rolling_seconds = 2.5
+
 pub table Pace | speed: F64 {
   paused       | 0.0
   steady       | 1.0
@@ -29,10 +31,14 @@ pub var lens = Lens(vec2(1, 1))
 pub var pace = Pace.steady
 pub var census = Map.of(Stage.all, stage => (stage, 0))
 pub var is_touched = false
+pub var is_inked = false
 pub var welcomes_wild = true
 
 var requests: List<Request> = []
-var picture: Picture? = none
+pub var picture: Picture? = none
+
+// How far the roller has got across the sheet, from 0 to 1.
+pub var rolled: F32 = 0
 
 pub fn set_pace(chosen: Pace) { @pace = chosen }
 
@@ -71,6 +77,8 @@ pub fn play(canvas: HTMLCanvasElement) {
     }
 
     publish(exhibit)
+    roll(seconds)
+    fit_to(canvas)
     draw(canvas, exhibit)
   }
 }
@@ -84,13 +92,22 @@ fn carry_out_requests(edit exhibit: Exhibit) {
 fn publish(exhibit: Exhibit) {
   @census = Map.of(Stage.all, stage => (stage, exhibit.world.count_at(stage)))
   @is_touched = exhibit.is_touched
+  @is_inked = exhibit.is_inked()
   @welcomes_wild = exhibit.welcomes_wild
 }
 
-fn draw(canvas: HTMLCanvasElement, exhibit: Exhibit) {
+fn roll(seconds: F64) {
+  step = F32(seconds / rolling_seconds)
+  @rolled = saturate(@rolled + if @is_inked { step } else { -step })
+}
+
+fn fit_to(canvas: HTMLCanvasElement) {
   graphics.resize_to_display(canvas)
   size = vec2(F32(max(canvas.client_width, 1)), F32(max(canvas.client_height, 1)))
   if size != @lens.window { @lens = Lens(size) }
+}
+
+fn draw(canvas: HTMLCanvasElement, exhibit: Exhibit) {
   if @picture is none { @picture = Picture(exhibit.world) }
-  if edit @picture is some(picture) { picture.draw(canvas, exhibit.world, @lens) }
+  if edit @picture is some(picture) { picture.draw(canvas, exhibit.world, @lens, @rolled) }
 }

@@ -86,6 +86,7 @@ pub fn is_bark(color: TestColor) -> Bool {
 }
 
 pub fn is_dark(color: TestColor) -> Bool { color.r < 130 and color.g < 75 and color.b < 50 }
+pub fn is_ink(color: TestColor) -> Bool { color.r < 90 and color.b >= color.r - 5 }
 pub fn is_pale(color: TestColor) -> Bool { color.r > 190 and color.b > 160 }
 
 pub fn is_rusty(color: TestColor) -> Bool {

@@ -1,6 +1,6 @@
 // The sheet in its natural colors, with the galleries cut into it.
 import graphics { Texture }
-import shading { Rgb, Vec2, fract, noise, saturate, smoothstep, srgb, vec2 }
+import shading { Rgb, Vec2, noise, saturate, smoothstep, srgb, vec2 }
 import ./carving { Cut, cut_at, stain_reach }
 import ./forest_floor
 import ./grain { Grain, grain_at }
@@ -29,11 +29,8 @@ pub fn color_at(floor: Texture, wood: Texture, carving: Texture, point: Vec2, bl
   ground.mix(crust(grain), coverage(grain.in_crust(), blur)).mix(inner, coverage(grain.inset, blur))
 }
 
-// The outer bark is built up of thin layers of cork.
 fn crust(grain: Grain) -> Rgb {
-  lumps = rough_noise(grain.along * vec2(0.05, 0.16))
-  layer = fract(grain.inset * 0.16 + lumps * 2.2)
-  dark_crust.mix(pale_crust, (1 - layer) * lumps * 1.3)
+  dark_crust.mix(pale_crust, (1 - grain.cork_layer()) * grain.lumps() * 1.3)
 }
 
 fn inner_bark(grain: Grain, carving: Texture, point: Vec2, blur: F32) -> Rgb {

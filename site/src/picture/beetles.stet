@@ -98,8 +98,8 @@ pub fn Beetle.color_at(self, point: Vec2, blur: F32) -> Rgba {
   spot = vec2(offset.dot(@facing), offset.cross(@facing).abs())
   softness = if @is_shadow { 0.8 } else { blur / @size }
 
-  body = coverage(max(in_wing_cases(spot), in_forebody(spot)), softness)
-  legs = coverage(0.1 - @distance_to_legs(spot), softness) * @ripeness
+  body = coverage(in_body(spot), softness)
+  legs = coverage(in_legs(spot, @gait), softness) * @ripeness
   wings = coverage(@in_wings(spot), softness) * smoothstep(0, 3, @altitude) * 0.6
   alpha = max(body, max(legs, wings)) * @opacity
   if @is_shadow { return black.with_alpha(alpha * 0.35) }
@@ -113,10 +113,14 @@ fn Beetle.shell(self, spot: Vec2, offset: Vec2) -> Rgb {
   is_behind = smoothstep(0.05, -0.05, in_forebody(spot))
   furrows = 1 - is_behind * smoothstep(0.3, 1, (spot.y * 19).cos()) * 0.4
   color = mahogany.mix(pitch, smoothstep(1.6, 1.8, spot.x)).mix(chestnut, is_behind)
-  dome = saturate(max(in_wing_cases(spot), in_forebody(spot)) * 1.6 + 0.4)
+  dome = saturate(in_body(spot) * 1.6 + 0.4)
   gleam = smoothstep(0.3, 0, (offset - sunward * 0.4).cross(@facing).abs()) * dome * dome
   ivory.mix(color, @ripeness.sqrt()) * (furrows * dome) + white * (gleam * 0.16)
 }
+
+pub fn in_silhouette(spot: Vec2) -> F32 { max(in_body(spot), in_legs(spot, 0)) }
+
+fn in_body(spot: Vec2) -> F32 { max(in_wing_cases(spot), in_forebody(spot)) }
 
 fn in_oval(spot: Vec2, center: Vec2, radii: Vec2) -> F32 {
   (1 - ((spot - center) / radii).length()) * min(radii.x, radii.y)
@@ -137,13 +141,13 @@ fn Beetle.in_wings(self, spot: Vec2) -> F32 {
 }
 
 // Three legs and a feeler on each side.
-fn Beetle.distance_to_legs(self, spot: Vec2) -> F32 {
+fn in_legs(spot: Vec2, gait: F32) -> F32 {
   var nearest = distance_to_line(spot, vec2(1.9, 0.2), vec2(2.4, 0.75))
   for leg in 0..3 {
     hip = F32(leg) * 0.7 - 0.5
-    foot = vec2(hip * 1.8 + (@gait + F32(leg) * 3).sin() * 0.3, 1.5)
+    foot = vec2(hip * 1.8 + (gait + F32(leg) * 3).sin() * 0.3, 1.5)
     nearest = min(nearest, distance_to_line(spot, vec2(hip, 0.6), foot))
   }
 
-  nearest
+  0.1 - nearest
 }

@@ -2,7 +2,7 @@
 // out once, onto a texture, and again whenever a knot is added.
 import gpu
 import graphics { Sampler, Texture, create_texture_by_drawing }
-import shading { Rgba, Vec2, mix, noise, rgba, smoothstep, transparent, vec2 }
+import shading { Rgba, Vec2, fract, mix, noise, rgba, smoothstep, transparent, vec2 }
 import ../rules/disc { Disc }
 import ../rules/outline { Outline, sheet_size }
 import ../rules/sheet
@@ -65,6 +65,11 @@ pub fn Grain.pore(self) -> F32 { smoothstep(0.8, 0.95, noise(@along * vec2(0.13,
 
 // How many bits a point is inside the corky outer bark, which juts out unevenly round the sheet.
 pub fn Grain.in_crust(self) -> F32 { @inset + 5 + rough_noise(@along * vec2(0.022, 0.07)) * 22 }
+
+// The crust is built up of thin layers of cork. This runs from 0 to 1 across each.
+pub fn Grain.cork_layer(self) -> F32 { fract(@inset * 0.16 + @lumps() * 2.2) }
+
+pub fn Grain.lumps(self) -> F32 { rough_noise(@along * vec2(0.05, 0.16)) }
 
 // The growth rings of a knot, from 0 to 1.
 pub fn Grain.ring(self, point: Vec2) -> F32 {
