@@ -51,6 +51,8 @@ canvas { position: fixed; inset: 0; width: 100%; height: 100%; touch-action: non
 
 .toolbar .segmented [aria-pressed=true] { color: #241505; background: #ecc585; }
 
+.zoom { position: fixed; inset: auto 0 6rem auto; }
+
 .ink { min-width: 5.5rem; }
 
 .toasts { --toasts-inset: auto 1rem 6.5rem auto; }

@@ -1,9 +1,10 @@
 // The page: a canvas that fills the window, with the title and the tools over it.
 import browser
+import extra/gestures
 import widgets/dialog
 import widgets/toasts
 import widgets/tooltips
-import ./controls { Heading, Toolbar }
+import ./controls { Heading, Toolbar, ZoomButtons }
 import ./stage
 import ./tools
 
@@ -15,10 +16,13 @@ view Page() {
       on.mount={await stage.play(element)}
       on.pointerdown={tools.press(event)}
       on.pointermove={tools.move(event)}
-      on.pointerup={tools.lift()}
-      on.pointercancel={tools.lift()}
+      on.pointerup={tools.lift(event)}
+      on.pointercancel={tools.cancel(event)}
+      on.wheel.prevent={tools.pan(gestures.wheel(event, always_zooms: true))}
+      on.contextmenu={event.prevent_default()}
     ></canvas>
     <Heading/>
+    <ZoomButtons/>
     <Toolbar/>
     if stage.has_gpu == false {
       <p class="no-gpu" role="alert">"This page needs a browser with WebGPU."</p>

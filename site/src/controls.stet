@@ -1,5 +1,6 @@
 // The title, the census and the toolbar.
 import icons { Icon }
+import extra/zoomable/buttons
 import widgets/dialog
 import ./printing
 import ./stage { Pace }
@@ -34,6 +35,7 @@ pub view Toolbar() {
       <ToolButton tool={:beetle(:ash)} icon={icons.bug}/>
       <ToolButton tool={:beetle(:spruce)} icon={icons.bug}/>
       <ToolButton tool={:knot} icon={icons.shell}/>
+      <ToolButton tool={:look} icon={icons.search}/>
     </div>
     <div class="segmented" role="group" aria-label="Pace">
       <PaceButton pace={:paused} label="Pause" icon={icons.pause}/>
@@ -56,6 +58,16 @@ pub view Toolbar() {
     <IconButton label="Save a print" icon={icons.download} on.click={printing.save_print()}/>
     <IconButton label="Fresh sheet" icon={icons.rotate_ccw} on.click={await ask_for_fresh_sheet()}/>
   </footer>
+}
+
+pub view ZoomButtons() {
+  <div class="zoom">
+    <buttons.Buttons
+      can_zoom_in={stage.lens.can_zoom_in()}
+      can_zoom_out={stage.lens.can_zoom_out()}
+      on.zoom={stage.zoom(value)}
+    />
+  </div>
 }
 
 view ToolButton(tool: Tool, icon: icons.Drawing) {

@@ -1,6 +1,6 @@
 import shading { vec2 }
 import test_tabs { css }
-import ./visit { Visit, frame, is_bark, is_dark }
+import ./visit { Visit, is_bark, is_dark }
 import ./rules/larva { Stage }
 
 with test_tabs
@@ -56,6 +56,28 @@ test "a knot goes where it's put and keeps mothers out, until a fresh sheet is p
 
   visit.click("Fresh sheet")
   visit.click("Peel another")
-  visit.pass(frame)
+  visit.look()
   expect is_bark(visit.color_at(knot)) and is_bark(visit.color_at(tunnel))
+}
+
+test "zooming and pinching magnify the galleries, and start no nursery" {
+  set_time_limit(1200s)
+  var visit = Visit()
+  (tab, middle, canvas) = (copy visit.tab, vec2(680, 400), css("canvas"))
+  tunnel = visit.twin.world.mothers[0].trail[130]
+  visit.click("Zoom in")
+  visit.look()
+  expect is_dark(visit.color_at(middle + (tunnel - middle) * 2))
+  expect is_bark(visit.color_at(middle))
+
+  visit.click("Zoom out")
+  tab.finger_down(canvas, 688.0, 406.0)
+  tab.finger_down(canvas, 688.0, 506.0, finger: 2)
+  tab.finger_move(canvas, 688.0, 306.0)
+  tab.finger_move(canvas, 688.0, 606.0, finger: 2)
+  tab.finger_up(finger: 2)
+  tab.finger_up()
+  visit.look()
+  expect is_dark(visit.color_at(middle + (tunnel - middle) * 3))
+  expect is_bark(visit.color_at(middle - vec2(0, 150)))
 }

@@ -5,7 +5,7 @@ import browser
 import gpu
 import graphics
 import router
-import shading { saturate, vec2 }
+import shading { Vec2, saturate, vec2 }
 import widgets/toasts
 import ./exhibit { Exhibit, Request }
 import ./picture/lens { Lens }
@@ -41,6 +41,10 @@ pub var picture: Picture? = none
 pub var rolled: F32 = 0
 
 pub fn set_pace(chosen: Pace) { @pace = chosen }
+
+pub fn move_lens(from: Vec2, to: Vec2, growth: F32) { @lens.follow(from, to, growth) }
+
+pub fn zoom(growth: F64) { move_lens(@lens.window / 2, @lens.window / 2, F32(growth)) }
 
 pub fn ask(request: Request) {
   if @has_gpu == true { @requests.push(request) }

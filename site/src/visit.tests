@@ -12,7 +12,7 @@ const window_height = 912
 pub const sheet_corner = vec2(8, 56)
 
 // A GPU that's drawn in software is slow, so these tests have only four frames a second.
-pub const frame = 250ms
+const frame = 250ms
 
 pub data Visit { tab: BrowserTab, twin: Exhibit }
 
@@ -24,16 +24,25 @@ pub fn Visit.new() -> Visit {
   tab.visit("/?sheet=1")
 
   var visit = Visit { tab, twin: Exhibit.opening(1) }
-  visit.pass(frame)
+  visit.look()
   visit
 }
 
 // Bites are stamped as they're taken, so drawing has to stay on. A tiny window makes that cheap.
 pub fn Visit.pass(edit self, time: Duration, speed: Int = 1) {
   @tab.resize(96, 64)
-  wait(time - frame)
+  @wait_together(time - frame, speed)
+  @look(speed: speed)
+}
+
+// Draws one more frame, at full size.
+pub fn Visit.look(edit self, speed: Int = 1) {
   @tab.resize(window_width, window_height)
-  wait(frame)
+  @wait_together(frame, speed)
+}
+
+fn Visit.wait_together(edit self, time: Duration, speed: Int) {
+  wait(time)
   for _ in 0..time.ms() * 60 * speed / 1000 { @twin.step() }
 }
 

@@ -8,6 +8,7 @@ pub table tool_name(tool: Tool) -> Str {
   :beetle(:ash)    => "Ash"
   :beetle(:spruce) => "Spruce"
   :knot            => "Knot"
+  :look            => "Look"
 }
 
 pub table tool_hint(tool: Tool) -> Str {
@@ -15,6 +16,7 @@ pub table tool_hint(tool: Tool) -> Str {
   :beetle(:ash)    => "Draw a mother ash beetle's tunnel, or tap for two arms across the grain."
   :beetle(:spruce) => "Draw a mother spruce engraver's tunnel, or tap for a star of them."
   :knot            => "Tap to add a knot. It's too hard to eat, so larvae steer round it."
+  :look            => "Scroll or pinch to zoom, and drag to move about."
 }
 
 pub table stage_name(stage: Stage) -> Str {

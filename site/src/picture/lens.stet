@@ -1,9 +1,10 @@
 // Where the sheet appears in the window. Window positions are in CSS pixels.
-import shading { Vec2, vec2 }
+import shading { Vec2, clamp, vec2 }
 import ../rules/outline { sheet_size }
 
 // The window's top and bottom are kept clear of the sheet, for the title and the tools.
 const margin = vec2(8, 56)
+const most_zoom = 8
 
 // `focus` is the point of the sheet that's in the middle of the window, and `scale` is how many
 // pixels a bit covers. In a tall window the sheet stands on end.
@@ -15,6 +16,18 @@ pub fn Lens.new(window: Vec2) -> Lens {
   room = flip_if(is_upright, (window - margin * 2).max(vec2(1, 1))) / sheet_size
   Lens { window, focus: sheet_size / 2, scale: min(room.x, room.y), is_upright }
 }
+
+// Magnifies the sheet, and carries what was at one pixel to another. The further out it's zoomed,
+// the less it may stray from the middle.
+pub fn Lens.follow(edit self, from: Vec2, to: Vec2, growth: F32) {
+  (held, least) = (@to_sheet(from), Lens(@window).scale)
+  @scale = clamp(@scale * growth, least, least * most_zoom)
+  slack = sheet_size / 2 * (1 - least / @scale)
+  @focus = (@focus + held - @to_sheet(to)).max(sheet_size / 2 - slack).min(sheet_size / 2 + slack)
+}
+
+pub fn Lens.can_zoom_in(self) -> Bool { @scale < Lens(@window).scale * most_zoom }
+pub fn Lens.can_zoom_out(self) -> Bool { @scale > Lens(@window).scale }
 
 fn flip_if(is_upright: Bool, point: Vec2) -> Vec2 {
   if is_upright { vec2(point.y, point.x) } else { point }

@@ -1,0 +1,28 @@
+fn is_near(a: Vec2, b: Vec2) -> Bool { (a - b).length() < 0.01 }
+
+test "the whole sheet fits a wide window and a tall one" {
+  lens = Lens(each(vec2(1280, 800), vec2(390, 800)))
+  for corner in [Vec2.zero(), sheet_size] {
+    pixel = lens.to_window(corner)
+    expect 0 < pixel.x < lens.window.x and 0 < pixel.y < lens.window.y
+    expect is_near(lens.to_sheet(pixel), corner)
+  }
+
+  expect lens.scale > 0.4
+}
+
+test "what's under a pinch stays under it" {
+  var lens = Lens(each(vec2(1280, 800), vec2(390, 800)))
+  held = lens.to_sheet(vec2(250, 300))
+  lens.follow(vec2(250, 300), vec2(260, 320), 3)
+  expect is_near(lens.to_sheet(vec2(260, 320)), held)
+}
+
+test "the sheet can't be lost, and zooming out shows all of it again" {
+  whole = Lens(vec2(1280, 800))
+  var lens = copy whole
+  lens.follow(vec2(0, 0), vec2(1e6, -1e6), 1000)
+  expect not lens.can_zoom_in() and 0 < lens.focus.x and lens.focus.y < sheet_size.y
+  lens.follow(vec2(5, 5), vec2(5, 5), 0)
+  expect lens == whole and not lens.can_zoom_out()
+}
