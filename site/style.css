@@ -17,7 +17,7 @@ canvas { position: fixed; inset: 0; width: 100%; height: 100%; touch-action: non
   gap: 0.25rem 2rem;
   padding: 0.5rem 1.25rem 1.25rem;
   color: #f8ecd4;
-  background: linear-gradient(#0b1008e6 35%, transparent);
+  background: linear-gradient(#0b1008d9, #0b1008a6 68%, transparent);
   text-shadow: 0 1px 3px black;
   pointer-events: none;
 }
@@ -50,6 +50,23 @@ canvas { position: fixed; inset: 0; width: 100%; height: 100%; touch-action: non
 }
 
 .toolbar .segmented [aria-pressed=true] { color: #241505; background: #ecc585; }
+
+.field-note {
+  position: fixed;
+  inset: auto auto 6.5rem 0.75rem;
+  width: min(17rem, 100vw - 9rem);
+  padding: 0.7rem 0.9rem;
+  border-radius: 0.3rem;
+  color: #2b1a0c;
+  background: #f6eeda;
+  box-shadow: 0 4px 18px #000a;
+  pointer-events: none;
+}
+
+.field-note h2 { margin: 0; font-size: 1.2rem; }
+.field-note p { margin: 0.25rem 0 0; }
+.field-note progress { width: 100%; margin-top: 0.5rem; }
+.figures { font-weight: 600; font-variant-numeric: tabular-nums; }
 
 .zoom { position: fixed; inset: auto 0 6rem auto; }
 

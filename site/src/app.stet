@@ -5,6 +5,7 @@ import widgets/dialog
 import widgets/toasts
 import widgets/tooltips
 import ./controls { Heading, Toolbar, ZoomButtons }
+import ./field_note { FieldNote }
 import ./stage
 import ./tools
 
@@ -22,6 +23,7 @@ view Page() {
       on.contextmenu={event.prevent_default()}
     ></canvas>
     <Heading/>
+    if stage.finding is some(finding) { <FieldNote finding={finding}/> }
     <ZoomButtons/>
     <Toolbar/>
     if stage.has_gpu == false {

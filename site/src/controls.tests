@@ -1,6 +1,7 @@
-import shading { vec2 }
+import shading { direction, vec2 }
 import test_tabs { css }
-import ./visit { Visit, is_bark, is_dark }
+import ./rules/senses { feeler_angle }
+import ./visit { Visit, is_bark, is_dark, is_pale }
 import ./rules/larva { Stage }
 
 with test_tabs
@@ -80,4 +81,30 @@ test "zooming and pinching magnify the galleries, and start no nursery" {
   visit.look()
   expect is_dark(visit.color_at(middle + (tunnel - middle) * 3))
   expect is_bark(visit.color_at(middle - vec2(0, 150)))
+}
+
+test "pointing at a gallery marks it, shows its larva's senses and tells its story" {
+  set_time_limit(1200s)
+  var visit = Visit()
+  grub = copy visit.twin.world.larvae[0]
+  spot = visit.twin.world.sheet.galleries[grub.gallery].bites[80].center()
+  visit.click("Look")
+  visit.point_at(spot)
+  visit.look()
+
+  world = copy visit.twin.world
+  percent = world.sheet.galleries[grub.gallery].eaten / 7
+  expect visit.tab.texts(css(".field-note h2, .figures"))
+    == ["Elm beetle gallery", "{percent}% of a full meal"]
+  expect visit.tab.has_text(css(".field-note"), "The rays show")
+  expect visit.color_at(spot).r < 100 and visit.color_at(spot).b > 180
+  way = world.larvae[0].choose_way(world.sheet) else panic("the larva is stuck")
+  toward = direction(world.larvae[0].heading + feeler_angle(way.feeler))
+  expect is_pale(visit.color_at(world.larvae[0].head.center() + toward * 15))
+
+  visit.point_at(world.mothers[0].trail[50])
+  visit.look()
+  eggs = world.larvae.count(larva => larva.species is :elm)
+  expect visit.tab.texts(css(".figures")) == ["{eggs} eggs laid, 0 reached a chamber"]
+  expect is_dark(visit.color_at(spot))
 }

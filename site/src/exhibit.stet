@@ -1,6 +1,8 @@
 // The sheet that's on show, and what a visitor can ask of it.
 import shading { Vec2, random }
 import ./rules/disc { Disc }
+import ./rules/findings { gallery_near }
+import ./rules/sheet { GalleryId }
 import ./rules/species { Species }
 import ./rules/world { World }
 
@@ -11,6 +13,8 @@ pub type Request =
   | add_knot(at: Vec2)
   | welcome_wild(Bool)
   | ink(Bool)
+  | study(at: Vec2)
+  | stop_studying
   | fresh_sheet
 
 pub type Refusal = no_room_for_mother | no_room_for_knot
@@ -31,6 +35,7 @@ pub type Exhibit {
   pub readonly world: World,
   pub readonly is_touched: Bool = false,
   pub readonly welcomes_wild: Bool = true,
+  pub readonly studied: GalleryId? = none,
   look: Look = :natural,
   wait: Size = 0,
   invited: Size = 0,
@@ -55,6 +60,8 @@ pub fn Exhibit.carry_out(edit self, request: Request) {
     :add_knot(at) => @add_knot(at)
     :welcome_wild(are_welcome) => (@welcomes_wild, @wait) = (are_welcome, 0)
     :ink(is_inked) => @look = if is_inked { :print } else { :natural }
+    :study(at) => if gallery_near(@world.sheet, at) is some(id) { @studied = id }
+    :stop_studying => @studied = none
     :fresh_sheet => @peel_next_sheet(visitors_turn)
   }
 }

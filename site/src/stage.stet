@@ -10,6 +10,7 @@ import widgets/toasts
 import ./exhibit { Exhibit, Request }
 import ./picture/lens { Lens }
 import ./picture/picture { Picture }
+import ./rules/findings { Finding, examine }
 import ./rules/larva { Stage }
 import ./words
 
@@ -30,6 +31,7 @@ pub var has_gpu: Bool? = none
 pub var lens = Lens(vec2(1, 1))
 pub var pace = Pace.steady
 pub var census = Map.of(Stage.all, stage => (stage, 0))
+pub var finding: Finding? = none
 pub var is_touched = false
 pub var is_inked = false
 pub var welcomes_wild = true
@@ -95,6 +97,7 @@ fn carry_out_requests(edit exhibit: Exhibit) {
 
 fn publish(exhibit: Exhibit) {
   @census = Map.of(Stage.all, stage => (stage, exhibit.world.count_at(stage)))
+  @finding = if exhibit.studied is some(id) { examine(exhibit.world, id) } else { none }
   @is_touched = exhibit.is_touched
   @is_inked = exhibit.is_inked()
   @welcomes_wild = exhibit.welcomes_wild
@@ -113,5 +116,7 @@ fn fit_to(canvas: HTMLCanvasElement) {
 
 fn draw(canvas: HTMLCanvasElement, exhibit: Exhibit) {
   if @picture is none { @picture = Picture(exhibit.world) }
-  if edit @picture is some(picture) { picture.draw(canvas, exhibit.world, @lens, @rolled) }
+  if edit @picture is some(picture) {
+    picture.draw(canvas, exhibit.world, exhibit.studied, @lens, @rolled)
+  }
 }

@@ -14,7 +14,10 @@ pub var tool = Tool.beetle(:elm)
 var pointers = Pointers()
 var gesture = Gesture.idle
 
-pub fn choose(chosen: Tool) { @tool = chosen }
+pub fn choose(chosen: Tool) {
+  @tool = chosen
+  stage.ask(:stop_studying)
+}
 
 pub fn press(event: PointerEvent) {
   @pointers.press(event)
@@ -23,6 +26,7 @@ pub fn press(event: PointerEvent) {
 }
 
 pub fn move(event: PointerEvent) {
+  if @tool is :look and @gesture is :idle { stage.ask(:study(point_of(event))) }
   motion = @pointers.move(event) else return
   if @gesture is :pressed(start) { begin_drag(start) }
   if @gesture is :drawing { stage.ask(:extend_tunnel(point_of(event))) } else { pan(motion) }
@@ -64,7 +68,10 @@ fn tap(at: Vec2) {
       stage.ask(:finish_tunnel)
     }
     :knot => stage.ask(:add_knot(at))
-    :look => {}
+    :look => {
+      stage.ask(:stop_studying)
+      stage.ask(:study(at))
+    }
   }
 }
 

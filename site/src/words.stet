@@ -1,6 +1,7 @@
 // What the ranger says.
 import ./exhibit { Refusal }
 import ./rules/larva { Stage }
+import ./rules/species { Species }
 import ./tools { Tool }
 
 pub table tool_name(tool: Tool) -> Str {
@@ -16,7 +17,7 @@ pub table tool_hint(tool: Tool) -> Str {
   :beetle(:ash)    => "Draw a mother ash beetle's tunnel, or tap for two arms across the grain."
   :beetle(:spruce) => "Draw a mother spruce engraver's tunnel, or tap for a star of them."
   :knot            => "Tap to add a knot. It's too hard to eat, so larvae steer round it."
-  :look            => "Scroll or pinch to zoom, and drag to move about."
+  :look            => "Point at a gallery for its story. Scroll or pinch to zoom, and drag to move."
 }
 
 pub table stage_name(stage: Stage) -> Str {
@@ -30,4 +31,24 @@ pub table stage_name(stage: Stage) -> Str {
 pub table refusal(reason: Refusal) -> Str {
   :no_room_for_mother => "A mother needs uneaten bark to bore into."
   :no_room_for_knot   => "A knot needs a clear patch of bark."
+}
+
+pub table species_name(species: Species) -> Str {
+  :elm    => "Elm beetle"
+  :ash    => "Ash beetle"
+  :spruce => "Spruce engraver"
+}
+
+pub table nursery_story(species: Species) -> Str {
+  :elm    => "A mother is full grown when she arrives, so her tunnel is the one that never widens."
+  :ash    => "She lays to left and right by turns, and seals each egg behind a plug of bark."
+  :spruce => "In the wild, several mothers share one hall, and each bores an arm of the star."
+}
+
+pub table larva_story(stage: Stage) -> Str {
+  :egg         => "An egg waits in its niche beside its mother's tunnel."
+  :feeding     => "The rays show the bark that it senses. It turns to the white one, the roomiest."
+  :crowded_out => "It was hemmed in before it had eaten enough, so it has no chamber."
+  :pupa        => "It ate its fill and hollowed a chamber, where it's turning into a beetle."
+  :flown       => "The grown beetle bored out through the hole in its chamber, and flew away."
 }

@@ -17,7 +17,8 @@ const chalk = srgb(0xffffff)
 const segments = 6
 const dot_spacing: F32 = 7
 
-pub data Bead { center: Vec2, radius: F32, color: Rgb }
+// Beads with no `roundness` aren't shaded, so a row of them reads as one line.
+pub data Bead { center: Vec2, radius: F32, color: Rgb, roundness: F32 = 1 }
 
 pub fn all_in(world: World) -> List<Bead> {
   var beads = List<Bead>()
@@ -60,7 +61,7 @@ fn along(bites: [Disc], distance: F32) -> Vec2 {
 
 // The dots are measured from the far end, so that they keep still as the mother advances.
 fn add_route(edit beads: List<Bead>, mother: Mother) {
-  if mother.is_blocked { return }
+  if mother.is_blocked or mother.follows_habit { return }
   var dot = mother.route.last() else return
   for point in mother.route.reversed() + [mother.at] {
     while (point - dot).length() >= dot_spacing {
@@ -77,6 +78,6 @@ pub fn Bead.quad(self, lens: Lens) -> Quad {
 pub fn Bead.color_at(self, point: Vec2, blur: F32) -> Rgba {
   offset = point - @center
   shade = saturate((offset / @radius - sunward * 0.25).length_squared() * 0.75)
-  lit = @color.mix(@color * rgb(0.6, 0.45, 0.3), shade * shade)
+  lit = @color.mix(@color * rgb(0.6, 0.45, 0.3), shade * shade * @roundness)
   lit.with_alpha(coverage(@radius - offset.length(), blur))
 }

@@ -4,13 +4,15 @@ import gpu
 import graphics { Frame, RenderPass, Sampler, Texture, create_texture_by_drawing }
 import shading { Camera2d, Vec2, black, vec2 }
 import ../rules/outline { sheet_size }
+import ../rules/sheet { GalleryId }
 import ../rules/world { World }
 import ./bark
-import ./beads
-import ./beetles
+import ./beads { Bead }
+import ./beetles { Beetle }
 import ./carving { Carving }
 import ./forest_floor
 import ./grain
+import ./highlight
 import ./lens { Lens }
 import ./paint { daylight }
 import ./woodcut
@@ -48,55 +50,67 @@ fn Picture.catch_up(edit self, world: World) {
   @carving.catch_up(world.sheet.galleries)
 }
 
+// What one frame's shaders need to know. The sheet is inked wherever x is less than `roller`.
+data Shot { lens: Lens, blur: F32, roller: F32 }
+
 // `inking` goes from 0 to 1 as the roller crosses the sheet and turns it into a print.
-pub fn Picture.draw(edit self, canvas: HTMLCanvasElement, world: World, lens: Lens, inking: F32) {
+pub fn Picture.draw(
+  edit self,
+  canvas: HTMLCanvasElement,
+  world: World,
+  studied: GalleryId?,
+  lens: Lens,
+  inking: F32,
+) {
   @catch_up(world)
 
   frame = Frame.new(canvas)
   blur = lens.window.y / F32(frame.height) / lens.scale
-  roller = woodcut.roller_position(inking)
+  shot = Shot { lens, blur, roller: woodcut.roller_position(inking) }
   frame.render_to_screen(black, (edit pass) => {
     pass.camera = Camera2d { top_left: Vec2.zero(), size: lens.window }
-    @draw_sheet(edit pass, F32(world.ticks) / 60, lens, blur, roller)
-    draw_creatures(edit pass, world, lens, blur, roller)
+    @draw_sheet(edit pass, F32(world.ticks) / 60, shot)
+    draw_beads(edit pass, highlight.beads_for(world, studied) + beads.all_in(world), shot)
+    draw_beetles(edit pass, beetles.all_in(world), shot)
   })
 }
 
-fn Picture.draw_sheet(self, edit pass: RenderPass, time: F32, lens: Lens, blur: F32, roller: F32) {
+fn Picture.draw_sheet(self, edit pass: RenderPass, seconds: F32, shot: Shot) {
   (floor, wood, cuts) = (@floor, @wood, @carving.texture)
   pass.fill(pixel => {
-    point = lens.to_sheet(pixel.position_2d())
-    color = if point.x < roller {
-      woodcut.color_at(wood, cuts, point, blur)
+    point = shot.lens.to_sheet(pixel.position_2d())
+    color = if point.x < shot.roller {
+      woodcut.color_at(wood, cuts, point, shot.blur)
     } else {
-      bark.color_at(floor, wood, cuts, point, blur) * daylight(point, time)
+      bark.color_at(floor, wood, cuts, point, shot.blur) * daylight(point, seconds)
     }
 
-    woodcut.under_roller(color, point, point.x - roller, blur)
+    woodcut.under_roller(color, point, point.x - shot.roller, shot.blur)
   })
 }
 
-// Creatures leave no mark on a print, so none is drawn where the roller has been.
-fn draw_creatures(edit pass: RenderPass, world: World, lens: Lens, blur: F32, roller: F32) {
-  inked_to = roller + woodcut.roller_radius
+fn draw_beads(edit pass: RenderPass, all: [Bead], shot: Shot) {
   pass.draw_quads(
-    gpu.Buffer.of(beads.all_in(world)),
+    gpu.Buffer.of(all),
     :alpha,
-    bead => bead.quad(lens),
-    (pixel, bead) => {
-      point = lens.to_sheet(pixel.position_2d())
-      if point.x < inked_to { none } else { bead.color_at(point, blur) }
-    },
+    bead => bead.quad(shot.lens),
+    (pixel, bead) => bead.color_at(try shot.uninked(pixel.position_2d()), shot.blur),
   )
+}
+
+fn draw_beetles(edit pass: RenderPass, all: [Beetle], shot: Shot) {
   pass.draw_quads(
-    gpu.Buffer.of(beetles.all_in(world)),
+    gpu.Buffer.of(all),
     :alpha,
-    beetle => beetle.quad(lens),
-    (pixel, beetle) => {
-      point = lens.to_sheet(pixel.position_2d())
-      if point.x < inked_to { none } else { beetle.color_at(point, blur) }
-    },
+    beetle => beetle.quad(shot.lens),
+    (pixel, beetle) => beetle.color_at(try shot.uninked(pixel.position_2d()), shot.blur),
   )
+}
+
+// The point of the sheet at a pixel, unless the roller has reached it. Creatures don't print.
+fn Shot.uninked(self, pixel: Vec2) -> Vec2? {
+  point = @lens.to_sheet(pixel)
+  if point.x < @roller + woodcut.roller_radius { none } else { point }
 }
 
 pub fn Picture.print(self) -> Texture {

@@ -26,6 +26,7 @@ pub type Stage = egg | feeding | crowded_out | pupa | flown
 // `age` counts bites since hatching, and `rest` is the ticks until it next does something.
 pub type Larva {
   pub readonly species: Species,
+  pub readonly nursery: GalleryId,
   pub readonly gallery: GalleryId,
   pub readonly head: Disc,
   pub readonly heading: F32,
@@ -35,10 +36,16 @@ pub type Larva {
 }
 
 // Lays an egg in a niche of its own, if there's room for one.
-pub fn lay_egg(edit sheet: Sheet, species: Species, at: Vec2, heading: F32) -> Larva? {
+pub fn lay_egg(
+  edit sheet: Sheet,
+  species: Species,
+  nursery: GalleryId,
+  at: Vec2,
+  heading: F32,
+) -> Larva? {
   niche = Disc(at, hatchling_radius)
   gallery = try sheet.begin_gallery(niche, species.full_meal)
-  Larva { species, gallery, head: niche, heading, rest: hatching_ticks }
+  Larva { species, nursery, gallery, head: niche, heading, rest: hatching_ticks }
 }
 
 pub fn Larva.step(edit self, edit sheet: Sheet) {

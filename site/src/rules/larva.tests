@@ -1,7 +1,7 @@
 import shading { vec2 }
 
 fn egg_at(edit sheet: Sheet, x: F32, y: F32, species: Species = :elm) -> Larva {
-  lay_egg(edit sheet, species, vec2(x, y), 0) else panic("there's no room for the egg")
+  lay_egg(edit sheet, species, 0, vec2(x, y), 0) else panic("there's no room for the egg")
 }
 
 fn raise(edit larva: Larva, edit sheet: Sheet) {
@@ -68,7 +68,7 @@ test "a well-fed larva that's cornered still gets a chamber" {
 test "an egg isn't laid against another gallery" {
   var sheet = Sheet((_, _) => true)
   _ = egg_at(edit sheet, 400, 400)
-  expect lay_egg(edit sheet, :elm, vec2(400, 403), 0) is none
+  expect lay_egg(edit sheet, :elm, 0, vec2(400, 403), 0) is none
   expect sheet.galleries.size == 1
 }
 

@@ -27,6 +27,7 @@ pub type Mother {
   pub readonly heading: F32 = 0,
   pub readonly route: List<Vec2> = [],
   pub readonly trail: List<Vec2> = [],
+  pub readonly follows_habit: Bool = false,
   pub readonly is_blocked: Bool = false,
 }
 
@@ -37,7 +38,11 @@ pub fn land(edit sheet: Sheet, species: Species, at: Vec2) -> Mother? {
   Mother { species, gallery, at }
 }
 
-pub fn Mother.extend_route(edit self, points: [Vec2]) { @route.extend(points) }
+pub fn Mother.extend_route(edit self, point: Vec2) { @route.push(point) }
+
+pub fn Mother.on_own_route(self, route: [Vec2]) -> Mother {
+  Mother { ..self, route, follows_habit: true }
+}
 
 // A hand that trembles during a tap hasn't led her anywhere.
 pub fn Mother.has_been_led(self) -> Bool {
@@ -83,7 +88,7 @@ fn Mother.lay(self, edit sheet: Sheet) -> Larva? {
   right = (@trail[along + 3] - @trail[along - 3]).normalize_or_zero().perpendicular()
   outward = if place == 0 { right * -1 } else { right }
   niche = @trail[along] + outward * (tunnel_radius + wall + hatchling_radius + 0.9)
-  lay_egg(edit sheet, @species, niche, angle_of(outward))
+  lay_egg(edit sheet, @species, @gallery, niche, angle_of(outward))
 }
 
 pub fn angle_of(line: Vec2) -> F32 { line.y.atan2(line.x) }

@@ -46,7 +46,7 @@ pub fn World.start_tunnel(edit self, species: Species, at: Vec2) -> Bool {
 }
 
 pub fn World.extend_tunnel(edit self, to: Vec2) {
-  if @guided is some(index) { @mothers[index].extend_route([to]) }
+  if @guided is some(index) { @mothers[index].extend_route(to) }
 }
 
 // Leaves the mother to finish what's been drawn. If nothing has, she follows her own habits.
@@ -78,8 +78,7 @@ fn World.bring_in_arrival(edit self) {
 fn World.follow_habits(edit self, index: Size) {
   first = copy @mothers[index]
   for arm, route in habits.natural_routes(first.species, first.at, @seed +% @ticks +% index) {
-    var mother = copy first
-    mother.extend_route(route)
+    mother = first.on_own_route(route)
     if arm == 0 { @mothers[index] = mother } else { @mothers.push(mother) }
   }
 }
