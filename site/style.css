@@ -54,7 +54,7 @@ canvas { position: fixed; inset: 0; width: 100%; height: 100%; touch-action: non
 .field-note {
   position: fixed;
   inset: auto auto 6.5rem 0.75rem;
-  width: min(17rem, 100vw - 9rem);
+  width: min(17rem, 100vw - 1.5rem);
   padding: 0.7rem 0.9rem;
   border-radius: 0.3rem;
   color: #2b1a0c;
@@ -63,7 +63,7 @@ canvas { position: fixed; inset: 0; width: 100%; height: 100%; touch-action: non
   pointer-events: none;
 }
 
-.field-note h2 { margin: 0; font-size: 1.2rem; }
+.field-note h2 { margin: 0; font: 600 1.2rem var(--font-heading); }
 .field-note p { margin: 0.25rem 0 0; }
 .field-note progress { width: 100%; margin-top: 0.5rem; }
 .figures { font-weight: 600; font-variant-numeric: tabular-nums; }
@@ -82,5 +82,10 @@ canvas { position: fixed; inset: 0; width: 100%; height: 100%; touch-action: non
   .hint { font-size: 0.75rem; }
   .census { justify-content: space-between; gap: 0; }
   .census dd { font-size: 1rem; line-height: 1; }
-  .tool svg { display: none; }
+
+  /* The toolbar takes two rows, and fingers do the zooming. */
+  .toolbar { column-gap: 0.35rem; }
+  .toolbar [aria-label=Pace], .wild, .ink { order: 1; }
+  .toolbar .tool { padding-inline: 0.5rem; }
+  .tool svg, .zoom { display: none; }
 }

@@ -1,5 +1,5 @@
 import shading { direction, vec2 }
-import test_tabs { css }
+import test_tabs { css, open_tab }
 import ./rules/senses { feeler_angle }
 import ./visit { Visit, is_bark, is_dark, is_pale }
 import ./rules/larva { Stage }
@@ -107,4 +107,11 @@ test "pointing at a gallery marks it, shows its larva's senses and tells its sto
   eggs = world.larvae.count(larva => larva.species is :elm)
   expect visit.tab.texts(css(".figures")) == ["{eggs} eggs laid, 0 reached a chamber"]
   expect is_dark(visit.color_at(spot))
+}
+
+test "on a phone, the toolbar fits in two rows" {
+  tab = open_tab("/")
+  tab.resize(360, 740)
+  bar = tab.bounding_box(css(".toolbar"))
+  expect bar.x >= 0.0 and bar.x + bar.width <= 360.0 and bar.height < 95.0
 }
