@@ -2,7 +2,7 @@
 import shading { Vec2, direction, noise }
 import ./disc { Disc }
 import ./senses { Way }
-import ./sheet { GalleryId, Sheet }
+import ./sheet { Gallery, GalleryId, Sheet, carries_on }
 import ./species { Species, hatchling_radius }
 
 // Each bite is this many bits beyond the last.
@@ -48,7 +48,17 @@ pub fn lay_egg(
   Larva { species, nursery, gallery, head: niche, heading, rest: hatching_ticks }
 }
 
+// The sheet asks this larva for its own species' meal, and has a chamber for it if it has pupated.
+pub spec fn Larva.agrees_with(self, galleries: [Gallery]) -> Bool {
+  @gallery < galleries.size
+    and galleries[@gallery].full_meal == @species.full_meal
+    and (@stage is not :pupa | :flown or galleries[@gallery].chamber is not none)
+}
+
 pub fn Larva.step(edit self, edit sheet: Sheet) {
+  claim if old @agrees_with(sheet.galleries) { @agrees_with(sheet.galleries) }
+  claim carries_on(old sheet.galleries, sheet.galleries)
+
   if @rest > 0 {
     @rest -= 1
     return
@@ -63,6 +73,9 @@ pub fn Larva.step(edit self, edit sheet: Sheet) {
 }
 
 fn Larva.feed(edit self, edit sheet: Sheet) {
+  claim if old @agrees_with(sheet.galleries) { @agrees_with(sheet.galleries) }
+  claim carries_on(old sheet.galleries, sheet.galleries)
+
   if @pupate(edit sheet, roomy_chamber) or @advance(edit sheet) { return }
   for size in tight_chambers {
     if @pupate(edit sheet, size) { return }
@@ -84,6 +97,10 @@ fn Larva.pupate(edit self, edit sheet: Sheet, size: F32) -> Bool {
 
 // Takes one bite toward the most room, or returns false if every way is blocked.
 fn Larva.advance(edit self, edit sheet: Sheet) -> Bool {
+  claim if result {
+    (old @choose_way(sheet)) is some(chosen) and @head == (old self).bite_toward(chosen)
+  }
+
   way = @choose_way(sheet) else return false
   bite = @bite_toward(way)
   if not sheet.bite(@gallery, bite) { return false }
@@ -93,6 +110,15 @@ fn Larva.advance(edit self, edit sheet: Sheet) -> Bool {
 }
 
 pub fn Larva.choose_way(self, sheet: Sheet) -> Way? {
+  claim (result is none) == every way: Way { not @can_go(sheet, way) }
+  claim if result is some(chosen) {
+    @can_go(sheet, chosen) and every way: Way {
+      if @can_go(sheet, way) {
+        senses.room_toward(way, @feel(sheet)) <= senses.room_toward(chosen, @feel(sheet))
+      }
+    }
+  }
+
   felt = @feel(sheet)
   rooms = Way.all.map(way => @room_if_open(sheet, way, felt))
   Way.all[try senses.roomiest(rooms)]

@@ -55,6 +55,13 @@ spec fn is_clear_of_others(bits: [Bit], x: Int, y: Int, id: GalleryId) -> Bool {
 
 spec fn area(bits: [Bit], id: GalleryId) -> Int { bits.count(bit => bit == :eaten(id)) }
 
+// No gallery has been lost, had its meal changed or had its chamber taken away.
+pub spec fn carries_on(before: [Gallery], after: [Gallery]) -> Bool {
+  before.size <= after.size and every id, was in before {
+    after[id].full_meal == was.full_meal and (was.chamber is none or after[id].chamber is not none)
+  }
+}
+
 pub fn Sheet.new(is_bark: fn(Int, Int) -> Bool) -> Sheet {
   var bits = List.filled(width * height, Bit.bark)
   for y in 0..height {
@@ -139,6 +146,7 @@ pub fn Sheet.bite(edit self, id: GalleryId, disc: Disc) -> Bool {
   require id < @galleries.size
   claim result == old (@galleries[id].chamber is none and @fits(id, disc))
   claim if result { is_carved(old @bits, @bits, id, disc) } else { identical(self, old self) }
+  claim carries_on(old @galleries, @galleries)
 
   if @galleries[id].chamber is not none or not @fits(id, disc) { return false }
   @galleries[id].eaten += carve(edit @bits, id, disc)
@@ -152,6 +160,8 @@ pub fn Sheet.hollow_chamber(edit self, id: GalleryId, disc: Disc) -> Bool {
   spec before = old @galleries[id]
   claim result == (before.chamber is none and before.is_full() and old @fits(id, disc))
   claim if result { is_carved(old @bits, @bits, id, disc) } else { identical(self, old self) }
+  claim carries_on(old @galleries, @galleries)
+  claim if result { @galleries[id].chamber == disc }
 
   if @galleries[id].chamber is not none or not @galleries[id].is_full() { return false }
   if not @fits(id, disc) { return false }

@@ -21,6 +21,16 @@ pub type World {
   pub readonly larvae: List<Larva> = [],
   pub readonly ticks: Size = 0,
 }
+  claim every larva in @larvae { larva.agrees_with(@sheet.galleries) }
+
+// No larva becomes a pupa or a beetle without having eaten all that its species needs.
+pub proof fn only_the_well_fed_grow_up(world: World) {
+  claim every larva in world.larvae {
+    if larva.stage is :pupa | :flown {
+      world.sheet.galleries[larva.gallery].eaten >= larva.species.full_meal
+    }
+  }
+}
 
 pub fn World.new(seed: Int) -> World {
   outline = Outline(seed)
