@@ -108,5 +108,49 @@ test "on an overrun sheet, every larva ends, and has a chamber just if it ate it
   set_time_limit(120s)
   world = overrun_world(each(1..7))
   expect world.is_still() and world.larvae.size > 500
+  expect_visible_walls(world)
   expect_fair_endings(world)
+}
+
+// The picture is drawn from discs, so this looks for a wall between those, and not in the grid. Two
+// galleries' bits are at least 3 apart, and a rim reaches at most 1.12 past the middle of its last.
+fn expect_visible_walls(world: World) {
+  var discs = List<(Int, Disc)>()
+  for id, gallery in world.sheet.galleries {
+    for bite in gallery.bites { discs.push((id, bite)) }
+    if gallery.chamber is some(chamber) { discs.push((id, chamber)) }
+  }
+
+  discs.sort_by(((_, disc)) => disc.left())
+  for at, (id, disc) in discs {
+    for (other_id, other) in discs[at + 1..] {
+      if other.left() > disc.right() + 1 { break }
+      gap = (disc.center() - other.center()).length() - disc.radius() - other.radius()
+      if other_id != id { expect gap > 0.75 }
+    }
+  }
+}
+
+data Scribble { species: Species, points: [(u8, u8); 5], knot: (u8, u8) }
+
+// These land in one corner, so that they run into each other and off the edge.
+fn near_corner(point: (u8, u8)) -> Vec2 { vec2(F32(point.0), F32(point.1)) + 40 }
+
+test "whatever is scribbled, walls show and every beetle comes to a fair end" (
+  scribbles: [Scribble; 3],
+) {
+  set_time_limit(120s)
+  var world = World(1)
+  for scribble in scribbles {
+    _ = world.start_tunnel(scribble.species, near_corner(scribble.points[0]))
+    for point in scribble.points { world.extend_tunnel(near_corner(point)) }
+    world.run(4)
+    _ = world.add_knot(Disc(near_corner(scribble.knot), 10))
+  }
+
+  world.finish_tunnel()
+  world.run(200)
+  expect world.is_still()
+  expect_fair_endings(world)
+  expect_visible_walls(world)
 }
