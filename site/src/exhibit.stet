@@ -27,7 +27,7 @@ const wild_interval = 13 * ticks_per_second
 const visitors_turn = 45 * ticks_per_second
 
 // A finale is a print that the exhibit makes by itself, before it goes on to the next sheet.
-type Look = natural | print | finale
+type Inking = bare | print | finale
 
 // `is_touched` says whether the visitor has added anything to this sheet. `wait` is the ticks until
 // the next wild mother comes, and `invited` is how many have.
@@ -36,7 +36,7 @@ pub type Exhibit {
   pub readonly is_touched: Bool = false,
   pub readonly welcomes_wild: Bool = true,
   pub readonly studied: GalleryId? = none,
-  look: Look = :natural,
+  inking: Inking = :bare,
   wait: Size = 0,
   invited: Size = 0,
 }
@@ -50,7 +50,7 @@ pub fn Exhibit.opening(seed: Int) -> Exhibit {
   exhibit
 }
 
-pub fn Exhibit.is_inked(self) -> Bool { @look is not :natural }
+pub fn Exhibit.is_inked(self) -> Bool { @inking is not :bare }
 
 pub fn Exhibit.carry_out(edit self, request: Request) {
   match request {
@@ -59,7 +59,7 @@ pub fn Exhibit.carry_out(edit self, request: Request) {
     :finish_tunnel => @world.finish_tunnel()
     :add_knot(at) => @add_knot(at)
     :welcome_wild(are_welcome) => (@welcomes_wild, @wait) = (are_welcome, 0)
-    :ink(is_inked) => @look = if is_inked { :print } else { :natural }
+    :ink(is_inked) => @inking = if is_inked { :print } else { :bare }
     :study(at) => if gallery_near(@world.sheet, at) is some(id) { @studied = id }
     :stop_studying => @studied = none
     :fresh_sheet => @peel_next_sheet(visitors_turn)
@@ -94,17 +94,17 @@ pub fn Exhibit.step(edit self) {
 
 fn Exhibit.invite_wild_mother(edit self) {
   @wait = wild_interval
-  if @look is not :finale and @world.invite(Species.all[@invited % Species.all.size]) {
+  if @inking is not :finale and @world.invite(Species.all[@invited % Species.all.size]) {
     @invited += 1
-  } else if @world.is_still() and not @is_touched {
+  } else if @world.is_still() and not @is_touched and @studied is none {
     @wind_up()
   }
 }
 
 // A full sheet is inked, shown for a while and replaced, unless the visitor inked it.
 fn Exhibit.wind_up(edit self) {
-  match @look {
-    :natural => @look = :finale
+  match @inking {
+    :bare => @inking = :finale
     :finale => @peel_next_sheet(0)
     :print => {}
   }

@@ -47,11 +47,13 @@ test "left alone, a full sheet is inked and then replaced" {
   expect not exhibit.is_inked() and exhibit.world.seed == 2
 }
 
-test "a sheet that a visitor has drawn on or inked is never replaced" {
+test "a sheet that a visitor has drawn on, inked or is studying is never replaced" {
   set_time_limit(120s)
-  var exhibit = Exhibit(1)
-  at = vec2(600, 400)
-  exhibit.carry_out(each(Request.start_tunnel(:elm, at), Request.add_knot(at), Request.ink(true)))
+  var exhibit = Exhibit.opening(1)
+  (at, study) = (vec2(1100, 400), Request.study(exhibit.world.mothers[0].at))
+  exhibit.carry_out(
+    each(Request.start_tunnel(:elm, at), Request.add_knot(at), Request.ink(true), study)
+  )
   exhibit.run(620)
   expect exhibit.world.seed == 1
 }
