@@ -221,8 +221,6 @@ fn carve(edit bits: List<Bit>, id: GalleryId, disc: Disc) -> Int {
 
   var count = 0
   for y in disc.top()..disc.bottom() {
-    invariant is_carved_up_to(old bits, bits, id, disc, disc.left(), y)
-
     for x in disc.left()..disc.right() {
       invariant is_carved_up_to(old bits, bits, id, disc, x, y)
 
