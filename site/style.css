@@ -76,6 +76,10 @@ canvas { position: fixed; inset: 0; width: 100%; height: 100%; touch-action: non
 
 .no-gpu { position: fixed; inset: 45% 1rem auto; text-align: center; }
 
+@media (min-width: 1100px) {
+  .zoom { bottom: 0.35rem; }
+}
+
 @media (max-width: 760px) {
   .heading { flex-direction: column; align-items: stretch; padding-inline: 0.75rem; }
   .heading h1 { font-size: 1.25rem; }
