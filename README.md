@@ -20,9 +20,9 @@ The three species are loosely modeled on real ones, and their numbers were chose
 The sheet is a grid of 1360 by 800 *bits* of bark. A *gallery* is all that one larva has eaten, or all that the mothers of one nursery have.
 
 **Proved**, for calls that return:
-- **Each bit is eaten at most once.** A bite or a chamber changes only the uneaten bark under it, and a new knot never covers an eaten bit. Every gallery is credited with exactly as many bits as it holds.
+- **Each bit is eaten at most once.** A bite or a chamber changes only the uneaten bark under it, and a new knot never replaces an eaten bit. Every gallery is credited with exactly as many bits as it holds.
 - **A wall always remains.** At least two uneaten bits stand between any two galleries. That goes for a mother and her own eggs too, which she seals off as real ones do.
-- **A larva turns toward the most room that it senses.** It has seven ways to turn. Each bite goes along an open way that no other open way beats for room, and it finds no way only if none is open. How it measures room is only tested.
+- **A larva turns toward the most room that it senses.** It has seven ways to turn. Each bite goes along an open way that no other open way beats for room, and it finds no way only if none is open. How it measures room, and tells which ways are open, is only tested.
 - **A chamber comes only after a full meal.** No gallery has a chamber until its tunnel has eaten the required amount, and no larva becomes a pupa or a beetle without having eaten all that its species needs.
 
 **Only tested:**

@@ -109,6 +109,23 @@ test "pointing at a gallery marks it, shows its larva's senses and tells its sto
   expect is_dark(visit.color_at(spot))
 }
 
+test "a tap starts a spruce engraver's star, and the wheel zooms in on it" {
+  set_time_limit(1200s)
+  var visit = Visit()
+  hall = vec2(1130, 450)
+  visit.click("Spruce")
+  visit.draw_tunnel(hall, hall, species: :spruce)
+  visit.pass(2s)
+  arms = visit.twin.world.mothers.filter(mother => mother.species is :spruce)
+  expect arms.size >= 3 and arms.all(arm => is_dark(visit.color_at(arm.trail[35])))
+
+  // A test's wheel turns over the middle of the window, and this much magnifies by 1.35.
+  visit.tab.scroll_by(css("canvas"), 0.0, -600.0)
+  visit.look()
+  middle = vec2(680, 400)
+  expect arms.all(arm => is_dark(visit.color_at(middle + (arm.trail[35] - middle) * 1.35)))
+}
+
 test "on a phone, the toolbar fits in two rows" {
   tab = open_tab("/")
   tab.resize(360, 740)
