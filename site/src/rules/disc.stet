@@ -38,3 +38,13 @@ pub fn Disc.covers(self, column: Int, row: Int) -> Bool {
   down = row * steps_per_bit + steps_per_bit / 2 - @y
   across * across + down * down <= @reach * @reach
 }
+
+// A disc covers a whole circle, as it's drawn. Its rows and columns cut off no edge.
+pub proof fn a_disc_is_round(disc: Disc, column: Int, row: Int) {
+  spec across = column * steps_per_bit + steps_per_bit / 2 - disc.x
+  spec down = row * steps_per_bit + steps_per_bit / 2 - disc.y
+  claim disc.covers(column, row) == (across * across + down * down <= disc.reach * disc.reach)
+
+  prove if across.abs() > disc.reach { across * across > disc.reach * disc.reach }
+  prove if down.abs() > disc.reach { down * down > disc.reach * disc.reach }
+}

@@ -32,6 +32,8 @@ pub type Sheet { bits: List<Bit>, pub readonly galleries: List<Gallery> = [] }
   claim every bit in @bits {
     if bit is :eaten(id) { id < @galleries.size }
   }
+  // The picture is drawn from each gallery's discs, and those cover exactly the bits that it holds.
+  claim every id, gallery in @galleries { is_drawn_truly(@bits, id, gallery) }
   // There's no chamber without a full meal.
   claim every gallery in @galleries {
     gallery.chamber is none or (gallery.full_meal is some(meal) and gallery.eaten >= meal)
@@ -54,6 +56,16 @@ spec fn is_clear_of_others(bits: [Bit], x: Int, y: Int, id: GalleryId) -> Bool {
 }
 
 spec fn area(bits: [Bit], id: GalleryId) -> Int { bits.count(bit => bit == :eaten(id)) }
+
+spec fn is_drawn_truly(bits: [Bit], id: GalleryId, gallery: Gallery) -> Bool {
+  every x: Int {
+    every y: Int { (bit_at(bits, x, y) == :eaten(id)) == gallery.covers(x, y) }
+  }
+}
+
+spec fn Gallery.covers(self, x: Int, y: Int) -> Bool {
+  (any bite in @bites { bite.covers(x, y) }) or (@chamber is some(disc) and disc.covers(x, y))
+}
 
 // No gallery has been lost, had its meal changed or had its chamber taken away.
 pub spec fn carries_on(before: [Gallery], after: [Gallery]) -> Bool {

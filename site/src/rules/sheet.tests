@@ -42,3 +42,11 @@ test "a chamber waits for the last bit of the meal, and ends the gallery" {
   expect (sheet.galleries[id].eaten, sheet.galleries[id].hollowed) == (6, 43)
   expect not sheet.bite(id, disc_at(17, 10, 1))
 }
+
+test "every disc of a long gallery is kept for the picture" {
+  var sheet = Sheet((_, _) => true)
+  id = sheet.open_gallery(none)
+  discs = List.filled_by(1300, k => disc_at(F32(k) + 10, 10, 2))
+  for disc in discs { expect sheet.bite(id, disc) }
+  expect sheet.galleries[id].bites == discs
+}
