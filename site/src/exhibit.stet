@@ -2,7 +2,7 @@
 import shading { Vec2, random }
 import ./rules/disc { Disc }
 import ./rules/findings { gallery_near }
-import ./rules/sheet { GalleryId }
+import ./rules/sheet { GalleryId, carries_on }
 import ./rules/species { Species }
 import ./rules/world { World }
 
@@ -40,6 +40,15 @@ pub type Exhibit {
   wait: Size = 0,
   invited: Size = 0,
 }
+  // An eaten bit stays with its gallery for as long as its sheet is on show. The picture knows a
+  // new sheet by its seed.
+  claim every method {
+    if @world.seed == old @world.seed {
+      carries_on(old @world.sheet, @world.sheet)
+    } else {
+      @world.sheet.galleries.is_empty()
+    }
+  }
 
 pub fn Exhibit.new(seed: Int) -> Exhibit { Exhibit { world: World(seed) } }
 
@@ -53,6 +62,8 @@ pub fn Exhibit.opening(seed: Int) -> Exhibit {
 pub fn Exhibit.is_inked(self) -> Bool { @inking is not :bare }
 
 pub fn Exhibit.carry_out(edit self, request: Request) {
+  claim (@world.seed != old @world.seed) == (request is :fresh_sheet)
+
   match request {
     :start_tunnel(species, at) => @start_tunnel(species, at)
     :extend_tunnel(to) => @world.extend_tunnel(to)
@@ -87,6 +98,11 @@ fn Exhibit.add_knot(edit self, at: Vec2) {
 }
 
 pub fn Exhibit.step(edit self) {
+  // A sheet is never taken away from a visitor who has added to it, inked it or is studying it.
+  claim if old (@is_touched or @inking is :print or @studied is not none) {
+    @world.seed == old @world.seed
+  }
+
   @world.step()
   if not @welcomes_wild { return }
   if @wait > 0 { @wait -= 1 } else { @invite_wild_mother() }

@@ -57,7 +57,7 @@ pub spec fn Larva.agrees_with(self, galleries: [Gallery]) -> Bool {
 
 pub fn Larva.step(edit self, edit sheet: Sheet) {
   claim if old @agrees_with(sheet.galleries) { @agrees_with(sheet.galleries) }
-  claim carries_on(old sheet.galleries, sheet.galleries)
+  claim carries_on(old sheet, sheet)
 
   if @rest > 0 {
     @rest -= 1
@@ -74,7 +74,7 @@ pub fn Larva.step(edit self, edit sheet: Sheet) {
 
 fn Larva.feed(edit self, edit sheet: Sheet) {
   claim if old @agrees_with(sheet.galleries) { @agrees_with(sheet.galleries) }
-  claim carries_on(old sheet.galleries, sheet.galleries)
+  claim carries_on(old sheet, sheet)
 
   if @pupate(edit sheet, roomy_chamber) or @advance(edit sheet) { return }
   for size in tight_chambers {

@@ -2,7 +2,7 @@
 import shading { Vec2, direction }
 import ./disc { Disc }
 import ./larva { Larva, lay_egg }
-import ./sheet { GalleryId, Sheet, wall }
+import ./sheet { GalleryId, Sheet, carries_on, wall }
 import ./species { Species, hatchling_radius }
 
 pub const tunnel_radius: F32 = 4.2
@@ -53,6 +53,9 @@ pub fn Mother.has_stopped(self) -> Bool { @is_blocked or @route.is_empty() }
 
 // Bores one bit along her route, and returns the egg that she laid there, if any.
 pub fn Mother.bore(edit self, edit sheet: Sheet) -> Larva? {
+  claim carries_on(old sheet, sheet)
+  claim if result is some(egg) { egg.agrees_with(sheet.galleries) }
+
   while @route.first() is some(point) and @has_reached(point) { _ = @route.remove(0) }
   if @has_stopped() { return none }
   @is_blocked = not @advance(edit sheet, copy @route[0])

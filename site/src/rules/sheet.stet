@@ -38,6 +38,8 @@ pub type Sheet { bits: List<Bit>, pub readonly galleries: List<Gallery> = [] }
   claim every gallery in @galleries {
     gallery.chamber is none or (gallery.full_meal is some(meal) and gallery.eaten >= meal)
   }
+  // Each bit of bark is eaten at most once.
+  claim every method { carries_on(old self, self) }
 
 spec fn has_walls(bits: [Bit]) -> Bool {
   every x: Int {
@@ -67,11 +69,28 @@ spec fn Gallery.covers(self, x: Int, y: Int) -> Bool {
   (any bite in @bites { bite.covers(x, y) }) or (@chamber is some(disc) and disc.covers(x, y))
 }
 
-// No gallery has been lost, had its meal changed or had its chamber taken away.
-pub spec fn carries_on(before: [Gallery], after: [Gallery]) -> Bool {
-  before.size <= after.size and every id, was in before {
-    after[id].full_meal == was.full_meal and (was.chamber is none or after[id].chamber is not none)
+// An eaten bit has stayed with its gallery, a hard bit has stayed hard, and galleries only grow.
+pub spec fn carries_on(before: Sheet, after: Sheet) -> Bool {
+  only_loses_bark(before.bits, after.bits)
+    and before.galleries.size <= after.galleries.size
+    and every id, was in before.galleries { after.galleries[id].has_grown_from(was) }
+}
+
+spec fn only_loses_bark(before: [Bit], after: [Bit]) -> Bool {
+  every x: Int {
+    every y: Int {
+      if bit_at(before, x, y) != :bark { bit_at(after, x, y) == bit_at(before, x, y) }
+    }
   }
+}
+
+// The picture stamps each disc just once, so discs are only added at the end, and a chamber is
+// last.
+spec fn Gallery.has_grown_from(self, was: Gallery) -> Bool {
+  @full_meal == was.full_meal
+    and (was.chamber is none or self == was)
+    and was.bites.size <= @bites.size
+    and every k, bite in was.bites { @bites[k] == bite }
 }
 
 pub fn Sheet.new(is_bark: fn(Int, Int) -> Bool) -> Sheet {
@@ -158,7 +177,6 @@ pub fn Sheet.bite(edit self, id: GalleryId, disc: Disc) -> Bool {
   require id < @galleries.size
   claim result == old (@galleries[id].chamber is none and @fits(id, disc))
   claim if result { is_carved(old @bits, @bits, id, disc) } else { identical(self, old self) }
-  claim carries_on(old @galleries, @galleries)
 
   if @galleries[id].chamber is not none or not @fits(id, disc) { return false }
   @galleries[id].eaten += carve(edit @bits, id, disc)
@@ -172,7 +190,6 @@ pub fn Sheet.hollow_chamber(edit self, id: GalleryId, disc: Disc) -> Bool {
   spec before = old @galleries[id]
   claim result == (before.chamber is none and before.is_full() and old @fits(id, disc))
   claim if result { is_carved(old @bits, @bits, id, disc) } else { identical(self, old self) }
-  claim carries_on(old @galleries, @galleries)
   claim if result { @galleries[id].chamber == disc }
 
   if @galleries[id].chamber is not none or not @galleries[id].is_full() { return false }

@@ -5,7 +5,7 @@ import ./habits
 import ./larva { Larva, Stage }
 import ./mother { Mother, boring_ticks, land }
 import ./outline { Outline, natural_knots }
-import ./sheet { Sheet }
+import ./sheet { Sheet, carries_on }
 import ./species { Species }
 import ./wild { Arrival, plan_arrival }
 
@@ -22,6 +22,8 @@ pub type World {
   pub readonly ticks: Size = 0,
 }
   claim every larva in @larvae { larva.agrees_with(@sheet.galleries) }
+  // Whatever happens here, an eaten bit stays with its gallery.
+  claim every method { @seed == old @seed and carries_on(old @sheet, @sheet) }
 
 // No larva becomes a pupa or a beetle without having eaten all that its species needs.
 pub proof fn only_the_well_fed_grow_up(world: World) {
