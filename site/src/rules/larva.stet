@@ -1,7 +1,7 @@
 // One larva, from its egg to the end of its gallery.
 import shading { Vec2, direction, noise }
 import ./disc { Disc }
-import ./senses { Way }
+import ./senses { Way, sensed_room }
 import ./sheet { Gallery, GalleryId, Sheet, carries_on }
 import ./species { Species, hatchling_radius }
 
@@ -109,15 +109,25 @@ fn Larva.advance(edit self, edit sheet: Sheet) -> Bool {
   true
 }
 
-pub fn Larva.choose_way(self, sheet: Sheet) -> Way? {
-  claim (result is none) == every way: Way { not @can_go(sheet, way) }
-  claim if result is some(chosen) {
-    @can_go(sheet, chosen) and every way: Way {
-      if @can_go(sheet, way) {
-        senses.room_toward(way, @feel(sheet)) <= senses.room_toward(chosen, @feel(sheet))
-      }
+spec fn Larva.is_open(self, sheet: Sheet, way: Way) -> Bool {
+  sheet.offers_food(@gallery, @bite_toward(way))
+}
+
+pub spec fn Larva.is_hemmed_in(self, sheet: Sheet) -> Bool {
+  every way: Way { not @is_open(sheet, way) }
+}
+
+pub spec fn Larva.is_roomiest(self, sheet: Sheet, chosen: Way) -> Bool {
+  @is_open(sheet, chosen) and every way: Way {
+    if @is_open(sheet, way) {
+      sensed_room(way, @feel(sheet)) <= sensed_room(chosen, @feel(sheet))
     }
   }
+}
+
+pub fn Larva.choose_way(self, sheet: Sheet) -> Way? {
+  claim (result is none) == @is_hemmed_in(sheet)
+  claim if result is some(chosen) { @is_roomiest(sheet, chosen) }
 
   felt = @feel(sheet)
   rooms = Way.all.map(way => @room_if_open(sheet, way, felt))
@@ -134,6 +144,8 @@ fn Larva.room_if_open(self, sheet: Sheet, way: Way, felt: [Int]) -> Int? {
 
 // A bite has to hold some fresh bark, or a trapped larva would circle in its own tunnel forever.
 fn Larva.can_go(self, sheet: Sheet, way: Way) -> Bool {
+  claim result == @is_open(sheet, way)
+
   bite = @bite_toward(way)
   sheet.fits(@gallery, bite) and sheet.has_under(bite, bit => bit is :bark)
 }

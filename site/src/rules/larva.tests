@@ -39,6 +39,41 @@ test "a larva with room all round goes straight on" {
   expect larva.choose_way(sheet) == Way.ahead
 }
 
+test "each bite is a stride ahead, and turned a little toward its own way" {
+  (heading, age) = (each(0.0, 2.0, -1.3), each(0, 60, 200))
+  head = Disc(vec2(400, 400), Species.elm.radius_at(age))
+  larva = Larva { species: :elm, nursery: 0, gallery: 0, head, heading: F32(heading), age, rest: 0 }
+  for k, way in [Way.hard_left, :left, :bear_left, :ahead, :bear_right, :right, :hard_right] {
+    angle = heading + F64(k - 3) * 0.09
+    expected = vec2(400, 400) + vec2(F32(angle.cos()), F32(angle.sin())) * 1.2
+
+    // A disc's center is rounded to a sixteenth of a bit.
+    miss = (larva.bite_toward(way).center() - expected).abs()
+    expect max(miss.x, miss.y) < 0.0315
+    expect head.radius() <= larva.bite_toward(way).radius() <= head.radius() + 0.0625
+  }
+}
+
+test "the more squarely a larva faces an edge, the harder it turns away" {
+  var sheet = Sheet((x, _) => x < 406)
+  var larva = egg_at(edit sheet, 400, 400)
+  var ways = List<Way?>()
+  for tenths in -31..31 {
+    larva.heading = F32(tenths) / 10 + 0.05
+    if ways.last() != some(larva.choose_way(sheet)) { ways.push(larva.choose_way(sheet)) }
+  }
+
+  expect ways == [:ahead, :bear_left, :left, :hard_left, :hard_right, :right, :bear_right, :ahead]
+}
+
+test "a larva feels from its own rim, along its own heading" {
+  var sheet = Sheet((_, y) => y < 412)
+  var larva = egg_at(edit sheet, 400, 400)
+  (larva.head, larva.heading) = (Disc(vec2(400, 400.5), 3), 1.57)
+  expect larva.feel(sheet)
+    == [16, 16, 16, 16, 16, 16, 15, 10, 9, 8, 9, 10, 15, 16, 16, 16, 16, 16, 16]
+}
+
 test "two siblings bend away from each other" {
   var sheet = Sheet((_, _) => true)
   var upper = egg_at(edit sheet, 400, 400), lower = egg_at(edit sheet, 400, 406)

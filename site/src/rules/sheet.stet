@@ -140,6 +140,14 @@ pub fn Sheet.fits(self, id: GalleryId, disc: Disc) -> Bool {
   true
 }
 
+// The disc holds some fresh bark, and nothing that's hard, another's or part of another's wall.
+pub spec fn Sheet.offers_food(self, id: GalleryId, disc: Disc) -> Bool {
+  opaque
+  is_all_open(@bits, id, disc) and any y: Int {
+    any x: Int { disc.covers(x, y) and bit_at(@bits, x, y) == :bark }
+  }
+}
+
 spec fn is_all_open(bits: [Bit], id: GalleryId, disc: Disc) -> Bool {
   every y: Int {
     every x: Int {
@@ -216,6 +224,10 @@ pub fn Sheet.harden(edit self, disc: Disc) -> Bool {
 
 // Whether any bit that the disc covers passes a test.
 pub fn Sheet.has_under(self, disc: Disc, passes: fn(Bit) -> Bool) -> Bool {
+  claim result == any y: Int {
+    any x: Int { disc.covers(x, y) and passes(bit_at(@bits, x, y)) }
+  }
+
   for y in disc.top()..disc.bottom() {
     for x in disc.left()..disc.right() {
       if disc.covers(x, y) and passes(@at(x, y)) { return true }
