@@ -2,7 +2,7 @@
 import shading { Vec2, direction, noise }
 import ./disc { Disc }
 import ./senses { Way, sensed_room }
-import ./sheet { Gallery, GalleryId, Sheet, carries_on }
+import ./sheet { Gallery, GalleryId, Sheet, carries_on, is_bitten, is_hollowed }
 import ./species { Species, hatchling_radius }
 
 // Each bite is this many bits beyond the last.
@@ -55,7 +55,29 @@ pub spec fn Larva.agrees_with(self, galleries: [Gallery]) -> Bool {
     and (@stage is not :pupa | :flown or galleries[@gallery].chamber is not none)
 }
 
+pub spec fn Larva.is_due_to_feed(self) -> Bool { @stage is :feeding and @rest == 0 }
+
+// A larva that's due to feed takes a bite, makes a chamber or is crowded out. No other touches the
+// sheet.
+pub spec fn takes_turn(larva: Larva, sheet: Sheet, after: Larva, left: Sheet) -> Bool {
+  if not larva.is_due_to_feed() { return left == sheet and after.head == larva.head }
+  match after.stage {
+    :feeding => bites_toward_room(larva, sheet, after, left)
+    :pupa => is_hollowed(sheet, left, larva.gallery, after.head)
+    :crowded_out => left == sheet and after.head == larva.head
+    :egg | :flown => false
+  }
+}
+
+// The disc that the sheet loses, and the larva's head, both lie along the roomiest open way.
+spec fn bites_toward_room(larva: Larva, sheet: Sheet, after: Larva, left: Sheet) -> Bool {
+  is_bitten(sheet, left, larva.gallery, after.head) and any way: Way {
+    larva.is_roomiest(sheet, way) and after.head == larva.bite_toward(way)
+  }
+}
+
 pub fn Larva.step(edit self, edit sheet: Sheet) {
+  claim takes_turn(old self, old sheet, self, sheet)
   claim if old @agrees_with(sheet.galleries) { @agrees_with(sheet.galleries) }
   claim carries_on(old sheet, sheet)
 
@@ -73,6 +95,8 @@ pub fn Larva.step(edit self, edit sheet: Sheet) {
 }
 
 fn Larva.feed(edit self, edit sheet: Sheet) {
+  proved require @is_due_to_feed()
+  claim takes_turn(old self, old sheet, self, sheet)
   claim if old @agrees_with(sheet.galleries) { @agrees_with(sheet.galleries) }
   claim carries_on(old sheet, sheet)
 
@@ -86,6 +110,12 @@ fn Larva.feed(edit self, edit sheet: Sheet) {
 
 // The sheet refuses the chamber until the larva has eaten its fill.
 fn Larva.pupate(edit self, edit sheet: Sheet, size: F32) -> Bool {
+  claim if result {
+    @stage is :pupa and is_hollowed(old sheet, sheet, old @gallery, @head)
+  }
+
+  claim if not result { identical(self, old self) and identical(sheet, old sheet) }
+
   radius = @head.radius() * size
   chamber = Disc(@head.center() + direction(@heading) * (radius - @head.radius()), radius)
   if not sheet.hollow_chamber(@gallery, chamber) { return false }
@@ -97,9 +127,8 @@ fn Larva.pupate(edit self, edit sheet: Sheet, size: F32) -> Bool {
 
 // Takes one bite toward the most room, or returns false if every way is blocked.
 fn Larva.advance(edit self, edit sheet: Sheet) -> Bool {
-  claim if result {
-    (old @choose_way(sheet)) is some(chosen) and @head == (old self).bite_toward(chosen)
-  }
+  claim if result { bites_toward_room(old self, old sheet, self, sheet) }
+  claim if not result { identical(self, old self) and identical(sheet, old sheet) }
 
   way = @choose_way(sheet) else return false
   bite = @bite_toward(way)

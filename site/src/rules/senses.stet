@@ -76,6 +76,7 @@ pub fn room_toward(way: Way, felt: [Int]) -> Int {
 // The feeler that a way faces along counts seven times, and each further pair counts once less.
 pub spec fn sensed_room(way: Way, felt: [Int]) -> Int {
   opaque
+
   require felt.size == feeler_count
 
   feeler = way.feeler

@@ -184,7 +184,7 @@ fn is_open(bits: [Bit], x: Int, y: Int, id: GalleryId) -> Bool {
 pub fn Sheet.bite(edit self, id: GalleryId, disc: Disc) -> Bool {
   require id < @galleries.size
   claim result == old (@galleries[id].chamber is none and @fits(id, disc))
-  claim if result { is_carved(old @bits, @bits, id, disc) } else { identical(self, old self) }
+  claim if result { is_bitten(old self, self, id, disc) } else { identical(self, old self) }
 
   if @galleries[id].chamber is not none or not @fits(id, disc) { return false }
   @galleries[id].eaten += carve(edit @bits, id, disc)
@@ -197,8 +197,7 @@ pub fn Sheet.hollow_chamber(edit self, id: GalleryId, disc: Disc) -> Bool {
   require id < @galleries.size
   spec before = old @galleries[id]
   claim result == (before.chamber is none and before.is_full() and old @fits(id, disc))
-  claim if result { is_carved(old @bits, @bits, id, disc) } else { identical(self, old self) }
-  claim if result { @galleries[id].chamber == disc }
+  claim if result { is_hollowed(old self, self, id, disc) } else { identical(self, old self) }
 
   if @galleries[id].chamber is not none or not @galleries[id].is_full() { return false }
   if not @fits(id, disc) { return false }
@@ -238,6 +237,29 @@ pub fn Sheet.has_under(self, disc: Disc, passes: fn(Bit) -> Bool) -> Bool {
 }
 
 pub fn Gallery.is_full(self) -> Bool { @full_meal is some(meal) and @eaten >= meal }
+
+// All that has changed is that one tunnel has taken in this disc.
+pub spec fn is_bitten(before: Sheet, after: Sheet, id: GalleryId, disc: Disc) -> Bool {
+  is_carved(before.bits, after.bits, id, disc)
+    and id < before.galleries.size == after.galleries.size
+    and leaves_others(before.galleries, after.galleries, id)
+    and after.galleries[id].bites == before.galleries[id].bites + [disc]
+    and after.galleries[id].chamber is none
+}
+
+// All that has changed is that one tunnel has ended in this chamber, which wasn't food.
+pub spec fn is_hollowed(before: Sheet, after: Sheet, id: GalleryId, disc: Disc) -> Bool {
+  is_carved(before.bits, after.bits, id, disc)
+    and id < before.galleries.size == after.galleries.size
+    and leaves_others(before.galleries, after.galleries, id)
+    and after.galleries[id].bites == before.galleries[id].bites
+    and after.galleries[id].eaten == before.galleries[id].eaten
+    and after.galleries[id].chamber == disc
+}
+
+pub spec fn leaves_others(before: [Gallery], after: [Gallery], id: GalleryId) -> Bool {
+  before.size <= after.size and every other, was in before { other == id or after[other] == was }
+}
 
 // The bark under the disc has gone to this gallery, and every other bit is as it was. So a bit
 // that's been eaten is never eaten again, and a hard one is never eaten at all.
