@@ -2,7 +2,7 @@
 import shading { Vec2, direction, noise }
 import ./disc { Disc }
 import ./senses { Way, sensed_room }
-import ./sheet { Gallery, GalleryId, Sheet, carries_on, is_bitten, is_hollowed }
+import ./sheet { Gallery, GalleryId, Sheet, carries_on, is_bitten, is_hollowed, leaves_others }
 import ./species { Species, hatchling_radius }
 
 // Each bite is this many bits beyond the last.
@@ -13,7 +13,7 @@ const agility: F32 = 0.3
 
 // A chamber's radius, as a multiple of its tunnel's. A cornered larva settles for a tighter one.
 const roomy_chamber: F32 = 1.7
-const tight_chambers: List<F32> = [1.55, 1.4, 1.25, 1.1, 1.0]
+const tight_chambers: List<F32> = [1.55, 1.4, 1.25, 1.1]
 
 // These are in ticks, of which there are 60 in a second.
 pub const hatching_ticks = 150
@@ -48,23 +48,33 @@ pub fn lay_egg(
   Larva { species, nursery, gallery, head: niche, heading, rest: hatching_ticks }
 }
 
-// The sheet asks this larva for its own species' meal, and has a chamber for it if it has pupated.
+// The sheet asks this larva for its own species' meal, and has a disc for each of its bites. Its
+// head is its chamber once it has pupated, and till then its latest bite.
 pub spec fn Larva.agrees_with(self, galleries: [Gallery]) -> Bool {
-  @gallery < galleries.size
-    and galleries[@gallery].full_meal == @species.full_meal
-    and (@stage is not :pupa | :flown or galleries[@gallery].chamber is not none)
+  if @gallery >= galleries.size { return false }
+  own = galleries[@gallery]
+  own.full_meal == @species.full_meal and own.bites.size == @age + 1 and match @stage {
+    :egg | :feeding => own.chamber is none and own.bites[@age] == @head
+    :crowded_out => own.chamber is none and own.eaten < @species.full_meal
+    :pupa | :flown => own.chamber == @head
+  }
 }
 
 pub spec fn Larva.is_due_to_feed(self) -> Bool { @stage is :feeding and @rest == 0 }
 
-// A larva that's due to feed takes a bite, makes a chamber or is crowded out. No other touches the
-// sheet.
+// A larva that's due to feed takes a bite, makes a chamber or, if it's hemmed in, is crowded out.
+// Any other stays where it is, and leaves the sheet alone.
 pub spec fn takes_turn(larva: Larva, sheet: Sheet, after: Larva, left: Sheet) -> Bool {
-  if not larva.is_due_to_feed() { return left == sheet and after.head == larva.head }
+  stays =
+    left == sheet and identical(after, Larva { ..larva, stage: after.stage, rest: after.rest })
+  if not larva.is_due_to_feed() {
+    return stays and (after.stage is :crowded_out) == (larva.stage is :crowded_out)
+  }
+
   match after.stage {
     :feeding => bites_toward_room(larva, sheet, after, left)
     :pupa => is_hollowed(sheet, left, larva.gallery, after.head)
-    :crowded_out => left == sheet and after.head == larva.head
+    :crowded_out => stays and larva.is_hemmed_in(sheet)
     :egg | :flown => false
   }
 }
@@ -77,9 +87,11 @@ spec fn bites_toward_room(larva: Larva, sheet: Sheet, after: Larva, left: Sheet)
 }
 
 pub fn Larva.step(edit self, edit sheet: Sheet) {
+  proved require @agrees_with(sheet.galleries)
   claim takes_turn(old self, old sheet, self, sheet)
-  claim if old @agrees_with(sheet.galleries) { @agrees_with(sheet.galleries) }
+  claim @agrees_with(sheet.galleries) and @gallery == old @gallery
   claim carries_on(old sheet, sheet)
+    and leaves_others(old sheet.galleries, sheet.galleries, @gallery)
 
   if @rest > 0 {
     @rest -= 1
@@ -95,29 +107,37 @@ pub fn Larva.step(edit self, edit sheet: Sheet) {
 }
 
 fn Larva.feed(edit self, edit sheet: Sheet) {
-  proved require @is_due_to_feed()
+  proved require @is_due_to_feed() and @agrees_with(sheet.galleries)
   claim takes_turn(old self, old sheet, self, sheet)
-  claim if old @agrees_with(sheet.galleries) { @agrees_with(sheet.galleries) }
+  claim @agrees_with(sheet.galleries) and @gallery == old @gallery
   claim carries_on(old sheet, sheet)
 
-  if @pupate(edit sheet, roomy_chamber) or @advance(edit sheet) { return }
+  if @pupate(edit sheet, @chamber(roomy_chamber)) or @advance(edit sheet) { return }
   for size in tight_chambers {
-    if @pupate(edit sheet, size) { return }
+    invariant identical(self, old self) and identical(sheet, old sheet)
+
+    if @pupate(edit sheet, @chamber(size)) { return }
   }
 
-  @stage = :crowded_out
+  // There's always room where its head already is, so only a hungry larva goes without.
+  if not @pupate(edit sheet, copy @head) { @stage = :crowded_out }
+}
+
+fn Larva.chamber(self, size: F32) -> Disc {
+  radius = @head.radius() * size
+  Disc(@head.center() + direction(@heading) * (radius - @head.radius()), radius)
 }
 
 // The sheet refuses the chamber until the larva has eaten its fill.
-fn Larva.pupate(edit self, edit sheet: Sheet, size: F32) -> Bool {
+fn Larva.pupate(edit self, edit sheet: Sheet, chamber: Disc) -> Bool {
+  proved require @stage is :feeding and @agrees_with(sheet.galleries)
+  claim if chamber == old @head { result == old sheet.galleries[@gallery].is_full() }
   claim if result {
     @stage is :pupa and is_hollowed(old sheet, sheet, old @gallery, @head)
   }
 
   claim if not result { identical(self, old self) and identical(sheet, old sheet) }
 
-  radius = @head.radius() * size
-  chamber = Disc(@head.center() + direction(@heading) * (radius - @head.radius()), radius)
   if not sheet.hollow_chamber(@gallery, chamber) { return false }
 
   // Some take longer than others, so that a brood doesn't all fly at once.
@@ -127,6 +147,8 @@ fn Larva.pupate(edit self, edit sheet: Sheet, size: F32) -> Bool {
 
 // Takes one bite toward the most room, or returns false if every way is blocked.
 fn Larva.advance(edit self, edit sheet: Sheet) -> Bool {
+  proved require @stage is :feeding and @agrees_with(sheet.galleries)
+  claim result == not old @is_hemmed_in(sheet)
   claim if result { bites_toward_room(old self, old sheet, self, sheet) }
   claim if not result { identical(self, old self) and identical(sheet, old sheet) }
 

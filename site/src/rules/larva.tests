@@ -26,6 +26,20 @@ test "a larva with room widens its tunnel, eats its fill, pupates and flies" {
   expect larva.stage == :flown
 }
 
+// Where a hatchling starts within a bit settles whether its tiny bites find any fresh bark.
+test "a lone larva on open bark is never crowded out, wherever it starts and whichever way it faces" {
+  set_time_limit(120s)
+  species = each(Species.elm, Species.ash, Species.spruce)
+  blank = Sheet((_, _) => true)
+  for k in 0..256 {
+    var sheet = copy blank
+    at = vec2(600 + F32(k % 16) / 16, 400 + F32(k / 16) / 16)
+    var larva = lay_egg(edit sheet, species, 0, at, F32(k) * 0.7) else panic("there's no room")
+    raise(edit larva, edit sheet)
+    expect larva.stage == :pupa
+  }
+}
+
 test "a larva turns away from a knot on either side" {
   side = each(-1, 1)
   var sheet = Sheet((_, y) => (y - 400) * side < 5)
@@ -98,6 +112,21 @@ test "a well-fed larva that's cornered still gets a chamber" {
   var larva = egg_at(edit sheet, 400, 400, species: :ash)
   raise(edit larva, edit sheet)
   expect larva.stage == :pupa and sheet.galleries[larva.gallery].chamber is not none
+}
+
+test "a well-fed larva with no room to spare pupates where its head is" {
+  var sheet = Sheet((_, _) => true)
+  var larva = egg_at(edit sheet, 400, 400)
+  while not sheet.galleries[larva.gallery].is_full() { larva.step(edit sheet) }
+  head = copy larva.head
+  for y in head.top() - 8..head.bottom() + 8 {
+    for x in head.left() - 8..head.right() + 8 {
+      _ = sheet.harden(Disc(vec2(F32(x), F32(y)) + 0.5, 0))
+    }
+  }
+
+  raise(edit larva, edit sheet)
+  expect larva.stage == :pupa and larva.head == head
 }
 
 test "an egg isn't laid against another gallery" {

@@ -2,7 +2,7 @@
 import shading { Vec2, direction }
 import ./disc { Disc }
 import ./larva { Larva, lay_egg }
-import ./sheet { GalleryId, Sheet, carries_on, wall }
+import ./sheet { Gallery, GalleryId, Sheet, carries_on, leaves_others, wall }
 import ./species { Species, hatchling_radius }
 
 pub const tunnel_radius: F32 = 4.2
@@ -31,6 +31,11 @@ pub type Mother {
   pub readonly is_blocked: Bool = false,
 }
 
+// Her gallery asks for no meal, so it isn't a larva's and never has a chamber.
+pub spec fn Mother.agrees_with(self, galleries: [Gallery]) -> Bool {
+  @gallery < galleries.size and galleries[@gallery].full_meal is none
+}
+
 // Bores in at a point, if there's room there.
 pub fn land(edit sheet: Sheet, species: Species, at: Vec2) -> Mother? {
   hall = Disc(at, tunnel_radius * species.hall_size)
@@ -54,7 +59,12 @@ pub fn Mother.has_stopped(self) -> Bool { @is_blocked or @route.is_empty() }
 // Bores one bit along her route, and returns the egg that she laid there, if any.
 pub fn Mother.bore(edit self, edit sheet: Sheet) -> Larva? {
   claim carries_on(old sheet, sheet)
-  claim if result is some(egg) { egg.agrees_with(sheet.galleries) }
+  claim @gallery == old @gallery and leaves_others(old sheet.galleries, sheet.galleries, @gallery)
+  claim if result is some(egg) {
+    egg.stage is :egg
+      and egg.agrees_with(sheet.galleries)
+      and egg.gallery >= old sheet.galleries.size
+  }
 
   while @route.first() is some(point) and @has_reached(point) { _ = @route.remove(0) }
   if @has_stopped() { return none }

@@ -116,6 +116,17 @@ fn bit_at(bits: [Bit], x: Int, y: Int) -> Bit {
 
 // Begins a gallery with one bite, if there's room. It may have a chamber after `full_meal` bits.
 pub fn Sheet.begin_gallery(edit self, first_bite: Disc, full_meal: Int?) -> GalleryId? {
+  claim (result is not none) == old @fits(@galleries.size, first_bite)
+  claim if result is some(id) {
+    id == old @galleries.size
+      and @galleries.size == id + 1
+      and leaves_others(old @galleries, @galleries, id)
+      and is_carved(old @bits, @bits, id, first_bite)
+      and @galleries[id] == Gallery { full_meal, bites: [first_bite], eaten: @galleries[id].eaten }
+  } else {
+    identical(self, old self)
+  }
+
   if not @fits(@galleries.size, first_bite) { return none }
   id = @open_gallery(full_meal)
   _ = @bite(id, first_bite)

@@ -22,6 +22,11 @@ pub type World {
   pub readonly ticks: Size = 0,
 }
   claim every larva in @larvae { larva.agrees_with(@sheet.galleries) }
+  // A larva shares its gallery with no other, and with no mother.
+  claim every later in 0..@larvae.size {
+    every earlier in 0..later { @larvae[earlier].gallery != @larvae[later].gallery }
+  }
+  claim every mother in @mothers { mother.agrees_with(@sheet.galleries) }
   // Whatever happens here, an eaten bit stays with its gallery.
   claim every method { @seed == old @seed and carries_on(old @sheet, @sheet) }
 
@@ -30,6 +35,15 @@ pub proof fn only_the_well_fed_grow_up(world: World) {
   claim every larva in world.larvae {
     if larva.stage is :pupa | :flown {
       world.sheet.galleries[larva.gallery].eaten >= larva.species.full_meal
+    }
+  }
+}
+
+// No larva that has eaten its fill is left to die without a chamber.
+pub proof fn only_the_hungry_are_crowded_out(world: World) {
+  claim every larva in world.larvae {
+    if larva.stage is :crowded_out {
+      world.sheet.galleries[larva.gallery].eaten < larva.species.full_meal
     }
   }
 }
