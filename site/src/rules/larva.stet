@@ -1,5 +1,5 @@
 // One larva, from its egg to the end of its gallery.
-import shading { Vec2, direction, noise }
+import shading { Vec2, direction, noise, saturate }
 import ./disc { Disc }
 import ./senses { Way, sensed_room }
 import ./sheet { Gallery, GalleryId, Sheet, carries_on, is_bitten, is_hollowed, leaves_others }
@@ -10,6 +10,9 @@ const stride: F32 = 1.2
 
 // In one bite, a larva turns this much of the way toward the direction that it has chosen.
 const agility: F32 = 0.3
+
+// The nudge between bites is at most this many radians, which is less than the gentlest turn.
+const strongest_nudge: F32 = 0.08
 
 // A chamber's radius, as a multiple of its tunnel's. A cornered larva settles for a tighter one.
 const roomy_chamber: F32 = 1.7
@@ -82,7 +85,22 @@ pub spec fn takes_turn(larva: Larva, sheet: Sheet, after: Larva, left: Sheet) ->
 // The disc that the sheet loses, and the larva's head, both lie along the roomiest open way.
 spec fn bites_toward_room(larva: Larva, sheet: Sheet, after: Larva, left: Sheet) -> Bool {
   is_bitten(sheet, left, larva.gallery, after.head) and any way: Way {
-    larva.is_roomiest(sheet, way) and after.head == larva.bite_toward(way)
+    larva.is_roomiest(sheet, way)
+      and after.head == larva.bite_toward(way)
+      and turns_toward(way, larva.heading, after.heading)
+  }
+}
+
+// Even with its nudge, a larva ends up turned to the side that it chose, and one that went straight
+// on has strayed by less than the gentlest turn. A heading is never wrapped, so the limit leaves
+// out a larva that has gone round 1,500 times, whose heading would be too coarse.
+spec fn turns_toward(way: Way, before: F32, after: F32) -> Bool {
+  opaque
+  if not (-10_000 <= before <= 10_000) { return true }
+  match way {
+    :bear_left | :left | :hard_left => after < before
+    :bear_right | :right | :hard_right => after > before
+    :ahead => (after - before).abs() < senses.feeler_angle(Way.bear_right.feeler) * agility
   }
 }
 
@@ -155,7 +173,7 @@ fn Larva.advance(edit self, edit sheet: Sheet) -> Bool {
   way = @choose_way(sheet) else return false
   bite = @bite_toward(way)
   if not sheet.bite(@gallery, bite) { return false }
-  (@head, @heading) = (bite, @heading_toward(way) + @sway())
+  (@head, @heading) = (bite, @heading_after(way))
   (@age, @rest) = (@age + 1, chewing_ticks)
   true
 }
@@ -205,9 +223,33 @@ fn Larva.heading_toward(self, way: Way) -> F32 {
   @heading + senses.feeler_angle(way.feeler) * agility
 }
 
+fn Larva.heading_after(self, way: Way) -> F32 {
+  claim turns_toward(way, @heading, result)
+
+  spec turn = senses.feeler_angle(way.feeler) * agility
+  prove if way is :bear_left | :left | :hard_left { -0.28 <= turn <= -0.089 } by { cases way }
+  prove if way is :bear_right | :right | :hard_right { 0.089 <= turn <= 0.28 } by { cases way }
+  prove if way is :ahead { turn == 0 }
+  proof nudge_is_outweighed(@heading, turn, @sway())
+  @heading_toward(way) + @sway()
+}
+
 fn Larva.bite_toward(self, way: Way) -> Disc {
   Disc(@head.center() + direction(@heading_toward(way)) * stride, @species.radius_at(@age + 1))
 }
 
 // The bark's fibers nudge a larva's head between bites, so even a lone tunnel meanders.
-fn Larva.sway(self) -> F32 { (noise(@head.center() * 0.09) - 0.5) * 0.16 }
+fn Larva.sway(self) -> F32 {
+  claim -strongest_nudge <= result <= strongest_nudge
+
+  (saturate(noise(@head.center() * 0.09)) - 0.5) * (2 * strongest_nudge)
+}
+
+proof fn nudge_is_outweighed(heading: F32, turn: F32, nudge: F32) {
+  require -strongest_nudge <= nudge <= strongest_nudge
+
+  spec is_fine = -10_000 <= heading <= 10_000
+  claim if is_fine and -0.28 <= turn <= -0.089 { heading + turn + nudge < heading }
+  claim if is_fine and 0.089 <= turn <= 0.28 { heading + turn + nudge > heading }
+  claim if is_fine and turn == 0 { (heading + turn + nudge - heading).abs() < 0.089 }
+}

@@ -80,6 +80,21 @@ test "the more squarely a larva faces an edge, the harder it turns away" {
   expect ways == [:ahead, :bear_left, :left, :hard_left, :hard_right, :right, :bear_right, :ahead]
 }
 
+test "the fibers nudge a larva both ways, but by less than its gentlest turn" {
+  var sheet = Sheet((x, _) => x < 440)
+  var larva = egg_at(edit sheet, 400, 400), nudges = List<F32>()
+  while larva.stage is :egg | :feeding {
+    (before, way) = (copy larva, larva.choose_way(sheet))
+    larva.step(edit sheet)
+    if larva.age > before.age and way is some(taken) {
+      nudges.push(larva.heading - before.heading - F32(taken.feeler - 9) * 0.09)
+    }
+  }
+
+  expect nudges.all(nudge => nudge.abs() < 0.09)
+  expect nudges.any(nudge => nudge < -0.02) and nudges.any(nudge => nudge > 0.02)
+}
+
 test "a larva feels from its own rim, along its own heading" {
   var sheet = Sheet((_, y) => y < 412)
   var larva = egg_at(edit sheet, 400, 400)
