@@ -7,6 +7,7 @@ import ./mother { Mother, boring_ticks, land }
 import ./outline { Outline, natural_knots }
 import ./sheet { Sheet, carries_on }
 import ./species { Species }
+import ./turns { had_one_turn, spares }
 import ./wild { Arrival, plan_arrival }
 
 // `guided` is the index of the mother whose tunnel is being drawn.
@@ -27,6 +28,13 @@ pub type World {
     every earlier in 0..later { @larvae[earlier].gallery != @larvae[later].gallery }
   }
   claim every mother in @mothers { mother.agrees_with(@sheet.galleries) }
+  // Only time moves a larva, and nothing else touches its gallery.
+  claim every method except [step, step_larvae] {
+    @larvae.size >= old @larvae.size and every k, larva in old @larvae {
+      identical(@larvae[k], larva)
+        and @sheet.galleries[larva.gallery] == (old @sheet).galleries[larva.gallery]
+    }
+  }
   // Whatever happens here, an eaten bit stays with its gallery.
   claim every method { @seed == old @seed and carries_on(old @sheet, @sheet) }
 
@@ -120,10 +128,41 @@ pub fn World.is_still(self) -> Bool {
 
 // Moves everything on by a sixtieth of a second.
 pub fn World.step(edit self) {
+  claim @larvae.size >= old @larvae.size
+  claim every k, larva in old @larvae { had_one_turn(larva, old @sheet, @larvae[k], @sheet) }
+
   @ticks += 1
   @bring_in_arrival()
   if @ticks % boring_ticks == 0 { @bore_tunnels() }
-  for edit larva in @larvae { larva.step(edit @sheet) }
+
+  spec bored = @sheet
+  @step_larvae()
+  prove every k, larva in old @larvae { had_one_turn(larva, old @sheet, @larvae[k], @sheet) } by {
+    turns.others_may_move(larva, old @sheet, bored, @larvae[k], @sheet, @sheet)
+  }
+}
+
+fn World.step_larvae(edit self) {
+  spec brood = old @larvae
+  spec start = old @sheet
+  claim @larvae.size == brood.size
+  claim every k, larva in brood { had_one_turn(larva, start, @larvae[k], @sheet) }
+
+  for at in 0..@larvae.size {
+    invariant @larvae.size == brood.size and carries_on(start, @sheet)
+    invariant every k in 0..at { had_one_turn(brood[k], start, @larvae[k], @sheet) }
+    invariant every k in 0..at { @larvae[k].gallery == brood[k].gallery }
+    invariant every k in at..brood.size {
+      identical(@larvae[k], brood[k]) and spares(brood[k].gallery, start, @sheet)
+    }
+
+    spec found = @sheet
+    @larvae[at].step(edit @sheet)
+    proof turns.turn_is_had(brood[at], start, found, @larvae[at], @sheet, @sheet)
+    prove every k in 0..at { had_one_turn(brood[k], start, @larvae[k], @sheet) } by {
+      turns.others_may_move(brood[k], start, start, @larvae[k], found, @sheet)
+    }
+  }
 }
 
 fn World.bore_tunnels(edit self) {
