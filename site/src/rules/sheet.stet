@@ -221,15 +221,30 @@ pub fn Sheet.hollow_chamber(edit self, id: GalleryId, disc: Disc) -> Bool {
 pub fn Sheet.harden(edit self, disc: Disc) -> Bool {
   claim every at, was in old @bits { @bits[at] == was or (was == :bark and @bits[at] == :hard) }
   claim identical(@galleries, old @galleries)
+  claim result == old @is_all(:bark, disc)
+  claim if result { @is_all(:hard, disc) } else { identical(self, old self) }
+  claim every y: Int {
+    every x: Int { disc.covers(x, y) or @at(x, y) == old @at(x, y) }
+  }
 
   if @has_under(disc, bit => bit is not :bark) { return false }
   for y in disc.top()..disc.bottom() {
     for x in disc.left()..disc.right() {
+      invariant is_filled_up_to(old @bits, @bits, :hard, disc, x, y)
+
       if disc.covers(x, y) and bit_at(@bits, x, y) is :bark { @bits[y * width + x] = :hard }
     }
   }
 
   true
+}
+
+pub spec fn Sheet.is_all(self, bit: Bit, disc: Disc) -> Bool {
+  every y: Int {
+    every x: Int {
+      if disc.covers(x, y) { bit_at(@bits, x, y) == bit }
+    }
+  }
 }
 
 // Whether any bit that the disc covers passes a test.
@@ -296,7 +311,7 @@ fn carve(edit bits: List<Bit>, id: GalleryId, disc: Disc) -> Int {
   var count = 0
   for y in disc.top()..disc.bottom() {
     for x in disc.left()..disc.right() {
-      invariant is_carved_up_to(old bits, bits, id, disc, x, y)
+      invariant is_filled_up_to(old bits, bits, :eaten(id), disc, x, y)
 
       if disc.covers(x, y) and bit_at(bits, x, y) is :bark {
         bits[y * width + x] = :eaten(id)
@@ -308,10 +323,10 @@ fn carve(edit bits: List<Bit>, id: GalleryId, disc: Disc) -> Int {
   count
 }
 
-spec fn is_carved_up_to(
+spec fn is_filled_up_to(
   before: [Bit],
   after: [Bit],
-  id: GalleryId,
+  filling: Bit,
   disc: Disc,
   column: Int,
   row: Int,
@@ -321,7 +336,7 @@ spec fn is_carved_up_to(
       was = bit_at(before, x, y)
       is_done = y < row or (y == row and x < column)
       bit_at(after, x, y)
-        == if is_done and was == :bark and disc.covers(x, y) { :eaten(id) } else { was }
+        == if is_done and was == :bark and disc.covers(x, y) { filling } else { was }
     }
   }
 }

@@ -28,6 +28,8 @@ pub type World {
     every earlier in 0..later { @larvae[earlier].gallery != @larvae[later].gallery }
   }
   claim every mother in @mothers { mother.agrees_with(@sheet.galleries) }
+  // No tunnel runs through a knot that's drawn.
+  claim every knot in @knots { @sheet.is_all(:hard, knot) }
   // Only time moves a larva, and nothing else touches its gallery.
   claim every method except [step, step_larvae] {
     @larvae.size >= old @larvae.size and every k, larva in old @larvae {
@@ -65,6 +67,9 @@ pub fn World.new(seed: Int) -> World {
 
 // Returns false, and adds nothing, unless all of the knot would be on uneaten bark.
 pub fn World.add_knot(edit self, knot: Disc) -> Bool {
+  claim result == old @sheet.is_all(:bark, knot)
+  claim if result { @knots == old @knots + [knot] } else { identical(self, old self) }
+
   if not @sheet.harden(knot) { return false }
   @knots.push(knot)
   true
