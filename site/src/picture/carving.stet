@@ -33,12 +33,7 @@ pub fn Carving.new() -> Carving {
 
 // Stamps whatever has been eaten since the last call.
 pub fn Carving.catch_up(edit self, galleries: [Gallery]) {
-  var stamps = List<Stamp>()
-  for id, gallery in galleries {
-    if id == @stamped.size { @stamped.push(0) }
-    @stamped[id] = add_stamps(edit stamps, gallery, @stamped[id])
-  }
-
+  stamps = new_stamps(edit @stamped, galleries)
   if stamps.is_empty() { return }
   @texture.redraw(none, (edit pass) => {
     pass.camera = Camera2d { top_left: Vec2.zero(), size: sheet_size }
@@ -49,6 +44,16 @@ pub fn Carving.catch_up(edit self, galleries: [Gallery]) {
       (pixel, stamp) => stamp.texel(pixel.position_2d()),
     )
   })
+}
+
+fn new_stamps(edit stamped: List<Size>, galleries: [Gallery]) -> List<Stamp> {
+  var stamps = List<Stamp>()
+  for id, gallery in galleries {
+    if id == stamped.size { stamped.push(0) }
+    stamped[id] = add_stamps(edit stamps, gallery, stamped[id])
+  }
+
+  stamps
 }
 
 // Adds a gallery's discs after the first `done`, and returns how many it has in all.
