@@ -9,6 +9,9 @@ pub const height = 800
 // At least this many bits stand between any two galleries.
 pub const wall = 2
 
+// The claims below go by `wall` too, so they'd all hold of a wall of nothing.
+claim wall >= 2
+
 // A hard bit can't be eaten. It's part of a knot, or lies beyond the sheet's ragged edge.
 pub type Bit = bark | hard | eaten(by: GalleryId)
 pub type GalleryId = Size

@@ -1,4 +1,4 @@
-import shading { vec2 }
+import shading { direction, vec2 }
 
 // A rectangle of bark with no knots.
 fn plain_world() -> World {
@@ -25,6 +25,24 @@ test "eggs are spaced evenly along both sides of a drawn tunnel" {
     == List.filled_by(10, k => F32(606 + 6 * k))
   expect eggs.filter(egg => 406 < egg.y < 410).map(egg => egg.x)
     == List.filled_by(10, k => F32(603 + 6 * k))
+}
+
+test "each species spaces its eggs on both sides of a slanting tunnel, facing outward" {
+  (species, spacing) = each((Species.elm, F32(6)), (Species.ash, F32(6)), (Species.spruce, F32(9)))
+  (start, ahead) = (vec2(600, 400), direction(each(F32(0.6), F32(2.0), F32(-2.7))))
+  var world = plain_world()
+  world.draw_tunnel(species, [start, start + ahead * 80])
+  world.run(3)
+
+  for outward in [ahead.perpendicular(), ahead.perpendicular() * -1] {
+    eggs = world.larvae
+      .filter(larva => larva.stage is :egg and direction(larva.heading).dot(outward) > 0.99)
+      .map(egg => egg.head.center() - start)
+    expect eggs.size >= 5 and eggs.all(egg => 8 < egg.dot(outward) < 8.5)
+    for k in 1..eggs.size {
+      expect ((eggs[k] - eggs[k - 1]).length() - spacing).abs() < 0.1
+    }
+  }
 }
 
 test "a mother stops short of another's tunnel" {
