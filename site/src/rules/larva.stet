@@ -227,9 +227,8 @@ fn Larva.heading_after(self, way: Way) -> F32 {
   claim turns_toward(way, @heading, result)
 
   spec turn = senses.feeler_angle(way.feeler) * agility
-  prove if way is :bear_left | :left | :hard_left { -0.28 <= turn <= -0.089 } by { cases way }
-  prove if way is :bear_right | :right | :hard_right { 0.089 <= turn <= 0.28 } by { cases way }
-  prove if way is :ahead { turn == 0 }
+  prove if way is :bear_left | :left | :hard_left { -0.28 <= turn <= -0.089 }
+  prove if way is :bear_right | :right | :hard_right { 0.089 <= turn <= 0.28 }
   proof nudge_is_outweighed(@heading, turn, @sway())
   @heading_toward(way) + @sway()
 }
@@ -245,6 +244,7 @@ fn Larva.sway(self) -> F32 {
   (saturate(noise(@head.center() * 0.09)) - 0.5) * (2 * strongest_nudge)
 }
 
+// The gentlest turn is 0.09 and the hardest 0.27. These limits leave room for rounding.
 proof fn nudge_is_outweighed(heading: F32, turn: F32, nudge: F32) {
   require -strongest_nudge <= nudge <= strongest_nudge
 

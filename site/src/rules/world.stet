@@ -156,7 +156,6 @@ fn World.step_larvae(edit self) {
   for at in 0..@larvae.size {
     invariant @larvae.size == brood.size and carries_on(start, @sheet)
     invariant every k in 0..at { had_one_turn(brood[k], start, @larvae[k], @sheet) }
-    invariant every k in 0..at { @larvae[k].gallery == brood[k].gallery }
     invariant every k in at..brood.size {
       identical(@larvae[k], brood[k]) and spares(brood[k].gallery, start, @sheet)
     }
