@@ -20,22 +20,34 @@ The three species are loosely modeled on real ones, and their numbers were chose
 The sheet is a grid of 1360 by 800 *bits* of bark. A *gallery* is all that one larva has eaten, or all that the mothers of one nursery have.
 
 **Proved**, for calls that return:
-- **Each bit is eaten at most once.** A bite or a chamber changes only the uneaten bark under it, and a new knot never replaces an eaten bit. Every gallery is credited with exactly as many bits as it holds.
+- **Each bit is eaten at most once.** An eaten bit stays with its gallery through every tick and every request of a visitor's, until an empty sheet replaces the whole one. A bite or a chamber changes only the uneaten bark under it, and every gallery is credited with exactly as many bits as it holds.
 - **A wall always remains.** At least two uneaten bits stand between any two galleries. That goes for a mother and her own eggs too, which she seals off as real ones do.
-- **A larva turns toward the most room that it senses.** It has seven ways to turn. Each bite goes along an open way that no other open way beats for room, and it finds no way only if none is open. How it measures room, and tells which ways are open, is only tested.
+- **A larva turns toward the most room that it senses.** It has seven ways to turn. A way is *open* if its bite would hold some fresh bark, and nothing that's hard, another's or part of another's wall. In a tick, a larva's gallery gains at most one disc, and nothing else ever adds to it. If that's a bite, it's the bite along an open way that no other open way beats for room.
+  - The room along a way is a weighted sum of 13 feelers, the same on the left as on the right. If every feeler on one side finds more bark than its twin, a turn to that side has more room than the same turn to the other.
+  - The bark's fibers nudge a larva's head between bites, by less than its gentlest turn, so it always ends up turned to the side that it chose. That leaves out a larva that has gone round 1,500 times.
+  - The proof stops at the trigonometry. A feeler counts the unbroken bark along its line, but where each line and each way's bite lie is only tested.
+- **Only the crowded end early.** A larva is crowded out only if it has no open way and hasn't eaten its fill. A well-fed one that's cornered gets a chamber, though that may be no wider than its tunnel.
 - **A chamber comes only after a full meal.** No gallery has a chamber until its tunnel has eaten the required amount, and no larva becomes a pupa or a beetle without having eaten all that its species needs.
+- **The discs that the picture is drawn from are true to the grid.** A gallery's bites and chamber cover exactly the bits that it holds, and they're only ever added to. A knot is accepted just if it's all on uneaten bark, and none of it is ever eaten.
+- **A visitor's sheet stays.** Only the request for a fresh sheet replaces one that a visitor has added to, inked or is studying. That the right requests count as adding, inking and studying is only tested.
+
+These proofs reach as far as the `Exhibit`. The frame loop that holds it, and the controls that send it requests, are only tested.
 
 **Only tested:**
-- Eggs are evenly spaced on both sides, tunnels widen with age, and they bend away from siblings and knots. Between bites, the bark's fibers also nudge a larva's head a little.
-- Every larva comes to an end, and every well-fed one gets a chamber. A cornered one's may be no wider than its tunnel.
-- The bits that can't be eaten are the knots and what lies beyond the sheet's edge.
-- The picture. It's drawn from each bite's disc and not from the grid, so a test checks that two galleries' discs never touch. Page tests run a twin of the world, and look for each kind of creature where the twin says it is. They also read the census and the field notes. Of a saved print, they check only its name, its width and that it isn't blank.
+- Where the feelers point and where each way's bite lies, against plain trigonometry. All seven ways get taken, a larva with room all round goes straight on, and tunnels bend away from siblings and knots.
+- Eggs are evenly spaced on both sides, and tunnels widen with age.
+- Every larva hatches and comes to an end. A lone one on open bark is never crowded out, and takes a wide chamber as soon as it's full.
+- The only bits that can't be eaten are the knots and what lies beyond the sheet's edge.
+- When wild mothers come, and when a full sheet is inked and replaced.
+- The picture, from the discs on. Each disc is stamped once, the stamps cut out just the eaten bits, two galleries' discs never touch, and thin walls show in the woodcut. Page tests run a twin of the world, and look for each kind of creature where the twin says it is. They also read the census and the field notes. Of a saved print, they check only its name, its width and that it isn't blank.
+
+No rule is left to a check at run time.
 
 It has only been run on Chromium's software GPU, so its frame rate on a real one hasn't been measured.
 
 ## The code
 It's all in site/src.
-- **rules/** is the world, and needs no GPU. Start with sheet.stet, which holds most of the claims, and then larva.stet and world.stet.
+- **rules/** is the world, and needs no GPU. Start with sheet.stet, and then larva.stet and world.stet, which between them hold most of the claims. turns.stet is only for the proof of a whole tick.
 - **picture/** draws it, starting from picture.stet. There are no image files.
 - **exhibit.stet** decides when wild mothers come, **stage.stet** runs the frames, and **tools.stet** reads the pointer. The rest is the page.
 
