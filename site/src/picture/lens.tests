@@ -26,3 +26,10 @@ test "the sheet can't be lost, and zooming out shows all of it again" {
   lens.follow(vec2(5, 5), vec2(5, 5), 0)
   expect lens == whole and not lens.can_zoom_out()
 }
+
+test "in a tall window the sheet is turned a quarter clockwise, and not turned over" {
+  lens = Lens(vec2(390, 800))
+  (top_left, top_right) = (lens.to_window(Vec2.zero()), lens.to_window(vec2(sheet_size.x, 0)))
+  expect top_left.x > 195 and top_left.y < 400
+  expect top_right.x > 195 and top_right.y > 400
+}
