@@ -33,3 +33,20 @@ test "in a tall window the sheet is turned a quarter clockwise, and not turned o
   expect top_left.x > 195 and top_left.y < 400
   expect top_right.x > 195 and top_right.y > 400
 }
+
+// A saved print shows the sheet as it is, so what's drawn on the screen has to be the same shape.
+test "no window or zoom mirrors or stretches the sheet" (
+  across: u8,
+  down: u8,
+  pinch: (u8, u8, u8),
+) {
+  var lens = Lens(vec2(F32(across), F32(down)) * 10 + 200)
+  lens.follow(lens.window / 2, vec2(F32(pinch.0), F32(pinch.1)), 1 + F32(pinch.2) / 32)
+
+  middle = lens.to_window(lens.focus)
+  (right, below) = (lens.focus + vec2(100, 0), lens.focus + vec2(0, 100))
+  (x_axis, y_axis) = (lens.to_window(right) - middle, lens.to_window(below) - middle)
+  expect is_near(y_axis, vec2(-x_axis.y, x_axis.x))
+  expect is_near(lens.to_sheet(middle + x_axis), right)
+  expect is_near(lens.to_sheet(middle + y_axis), below)
+}
