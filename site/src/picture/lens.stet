@@ -7,13 +7,14 @@ const margin = vec2(8, 56)
 const most_zoom = 8
 
 // `focus` is the point of the sheet that's in the middle of the window, and `scale` is how many
-// pixels a bit covers. In a tall window the sheet stands on end.
+// pixels a bit covers. In a tall window the sheet is turned a quarter clockwise, to stand on end.
 pub data Lens { window: Vec2, focus: Vec2, scale: F32, is_upright: Bool }
 
 // Shows the whole sheet.
 pub fn Lens.new(window: Vec2) -> Lens {
   is_upright = window.y > window.x
-  room = flip_if(is_upright, (window - margin * 2).max(vec2(1, 1))) / sheet_size
+  shown_size = if is_upright { vec2(sheet_size.y, sheet_size.x) } else { sheet_size }
+  room = (window - margin * 2).max(vec2(1, 1)) / shown_size
   Lens { window, focus: sheet_size / 2, scale: min(room.x, room.y), is_upright }
 }
 
@@ -29,14 +30,12 @@ pub fn Lens.follow(edit self, from: Vec2, to: Vec2, growth: F32) {
 pub fn Lens.can_zoom_in(self) -> Bool { @scale < Lens(@window).scale * most_zoom }
 pub fn Lens.can_zoom_out(self) -> Bool { @scale > Lens(@window).scale }
 
-fn flip_if(is_upright: Bool, point: Vec2) -> Vec2 {
-  if is_upright { vec2(point.y, point.x) } else { point }
-}
-
 pub fn Lens.to_sheet(self, pixel: Vec2) -> Vec2 {
-  @focus + flip_if(@is_upright, pixel - @window / 2) / @scale
+  offset = (pixel - @window / 2) / @scale
+  @focus + if @is_upright { vec2(offset.y, -offset.x) } else { offset }
 }
 
 pub fn Lens.to_window(self, point: Vec2) -> Vec2 {
-  @window / 2 + flip_if(@is_upright, point - @focus) * @scale
+  offset = (point - @focus) * @scale
+  @window / 2 + if @is_upright { vec2(-offset.y, offset.x) } else { offset }
 }
