@@ -62,6 +62,13 @@ test "a mother can be led round a sharp corner" {
   expect world.sheet.at(649, 460) == :eaten(0)
 }
 
+test "a mother bores right to the corner of a quick stroke that turns back" {
+  var world = plain_world()
+  world.draw_tunnel(:elm, [vec2(600, 400), vec2(700, 400), vec2(650, 460)])
+  world.run(5)
+  for x in 600..699 { expect world.sheet.at(x, 400) == :eaten(0) }
+}
+
 test "after a tap, even a shaky one, each species bores its own shape" {
   (species, fewest, most) = each((Species.elm, 1, 1), (Species.ash, 2, 2), (Species.spruce, 3, 5))
   var world = plain_world()
