@@ -66,6 +66,13 @@ pub fn Mother.bore(edit self, edit sheet: Sheet) -> Larva? {
       and egg.gallery >= old sheet.galleries.size
   }
 
+  // She takes the points of her route in order, and is only done with one when she's beside it.
+  spec route = old @route
+  claim @route.size <= route.size and every k, point in route {
+    done = route.size - @route.size
+    if k < done { (point - old @at).length() < near_enough } else { identical(@route[k - done], point) }
+  }
+
   while @route.first() is some(point) and @has_reached(point) { _ = @route.remove(0) }
   if @has_stopped() { return none }
   @is_blocked = not @advance(edit sheet, copy @route[0])

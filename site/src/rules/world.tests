@@ -69,6 +69,24 @@ test "a mother bores right to the corner of a quick stroke that turns back" {
   for x in 600..699 { expect world.sheet.at(x, 400) == :eaten(0) }
 }
 
+// After the corner her own eggs may be in her way, so this only follows her that far.
+test "a mother keeps to a stroke as far as its corner, however quick the hand" (
+  corner: (i8, i8),
+  end: (i8, i8),
+  moves: u8,
+) {
+  start = vec2(600, 400)
+  (out, back) = (vec2(F32(corner.0), F32(corner.1)), vec2(F32(end.0), F32(end.1)))
+  count = Int(moves % 16) + 1
+  leg = List.filled_by(count + 1, k => start + out * F32(k) / F32(count))
+  var world = plain_world()
+  world.draw_tunnel(:elm, leg + [start + back])
+  world.run(7)
+
+  been = world.mothers[0].trail + [world.mothers[0].at]
+  for point in leg { expect been.any(at => (at - point).length() < 5) }
+}
+
 test "after a tap, even a shaky one, each species bores its own shape" {
   (species, fewest, most) = each((Species.elm, 1, 1), (Species.ash, 2, 2), (Species.spruce, 3, 5))
   var world = plain_world()
