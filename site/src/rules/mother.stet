@@ -10,7 +10,8 @@ pub const tunnel_radius: F32 = 4.2
 // She bores one bit forward in this many ticks.
 pub const boring_ticks = 2
 
-// She tries these turns in order, in radians, to slide past whatever is in her way.
+// She tries these turns in order, in radians, to slide past whatever is in her way. Even the widest
+// takes her nearer to the point that she's making for, so she never overshoots one.
 const swerves: List<F32> = [0.0, 0.35, -0.35, 0.7, -0.7, 1.05, -1.05]
 
 // She has reached a point of her route once she's this near it.
@@ -70,22 +71,26 @@ pub fn Mother.bore(edit self, edit sheet: Sheet) -> Larva? {
   spec route = old @route
   claim @route.size <= route.size and every k, point in route {
     done = route.size - @route.size
-    if k < done { (point - old @at).length() < near_enough } else { identical(@route[k - done], point) }
+    if k < done {
+      (point - old @at).length() < near_enough
+    } else {
+      identical(@route[k - done], point)
+    }
   }
 
-  while @route.first() is some(point) and @has_reached(point) { _ = @route.remove(0) }
+  @route.remove_range(0, @route.find_where(point => not @has_reached(point)) else @route.size)
   if @has_stopped() { return none }
   @is_blocked = not @advance(edit sheet, copy @route[0])
   if @is_blocked { none } else { @lay(edit sheet) }
 }
 
-// A swerve can take her past a point, and then she goes on to the next.
-fn Mother.has_reached(self, point: Vec2) -> Bool {
-  distance = (point - @at).length()
-  distance < near_enough or (@route.get(1) is some(next) and (next - @at).length() < distance)
-}
+fn Mother.has_reached(self, point: Vec2) -> Bool { (point - @at).length() < near_enough }
 
 fn Mother.advance(edit self, edit sheet: Sheet, goal: Vec2) -> Bool {
+  claim carries_on(old sheet, sheet)
+    and leaves_others(old sheet.galleries, sheet.galleries, @gallery)
+  claim @gallery == old @gallery and identical(@route, old @route)
+
   bearing = angle_of(goal - @at)
   for swerve in swerves {
     next = @at + direction(bearing + swerve)
