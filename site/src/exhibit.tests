@@ -9,6 +9,12 @@ test "the page opens on nurseries that are half grown" {
   expect exhibit.world.count_at(:feeding) >= 25 and not exhibit.is_touched
 }
 
+test "a sheet opens whatever number its address has" {
+  // The first wild mother lands at tick 152, which is added to the number to shape her tunnel.
+  exhibit = Exhibit.opening(each(Int.max_value() - 152, Int.max_value(), Int.min_value(), -1))
+  expect exhibit.world.count_at(:feeding) >= 25
+}
+
 test "wild mothers keep coming, unless they're turned away" {
   var welcoming = Exhibit(3), closed = Exhibit(3)
   closed.carry_out(:welcome_wild(false))
