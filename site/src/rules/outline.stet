@@ -35,6 +35,8 @@ pub fn Outline.has_bit(self, x: Int, y: Int) -> Bool {
 
 // One knot in each of four upright strips, so that they never bunch up.
 pub fn natural_knots(seed: Int) -> List<Disc> {
+  claim never panics  // A seed comes from the address, so it may be any Int.
+
   List.filled_by(4, strip => {
     draw = seed *% 31 +% strip * 3
     x = 170 + (F32(strip) + random(draw) * 0.7) * 275

@@ -18,6 +18,8 @@ pub data Arrival { species: Species, at: Vec2, ticks_left: Size = approach_ticks
 
 // Returns none if no clearing is found that's worth settling in.
 pub fn plan_arrival(sheet: Sheet, species: Species, seed: Int) -> Arrival? {
+  claim never panics  // A seed comes from the address, so it may be any Int.
+
   places = List.filled_by(places_tried, k => {
     vec2(random(seed +% k * 2), random(seed +% k * 2 +% 1)) * sheet_size
   })
