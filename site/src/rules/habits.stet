@@ -10,7 +10,7 @@ const point_spacing: F32 = 4
 pub fn natural_routes(species: Species, hall: Vec2, seed: Int) -> List<List<Vec2>> {
   claim never panics  // A seed comes from the address, so it may be any Int.
 
-  (tilt, size) = (random(seed) - 0.5, random(seed + 1))
+  (tilt, size) = (random(seed) - 0.5, random(seed +% 1))
   match species {
     :elm => [arm(hall, inward_from(hall) + tilt * 0.5, 160 + size * 60, 0)]
     :ash => List.filled_by(2, k => arm(hall, tilt * 0.4 + (F32(k) + 0.5) * pi, 95 + size * 35, 0))
