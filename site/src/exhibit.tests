@@ -37,6 +37,18 @@ test "wild mothers leave the sheet to a visitor who's drawing" {
   expect exhibit.world.mothers.size > 1
 }
 
+test "a visitor keeps their 45 seconds when they let the wild mothers back in" {
+  var exhibit = Exhibit(1)
+  exhibit.carry_out(:welcome_wild(false))
+  exhibit.carry_out(:start_tunnel(:elm, vec2(600, 400)))
+  exhibit.run(20)
+  exhibit.carry_out(:welcome_wild(true))
+  exhibit.run(25)
+  expect exhibit.world.mothers.size == 1 and exhibit.world.arrival is none
+  exhibit.run(1)
+  expect exhibit.world.arrival is not none
+}
+
 test "a refused request leaves the sheet untouched" {
   var exhibit = Exhibit(1)
   expect exhibit.carry_out(:start_tunnel(:ash, vec2(-50, 400))) fails Refusal.no_room_for_mother
