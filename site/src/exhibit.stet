@@ -26,6 +26,8 @@ const wild_interval = 13 * ticks_per_second
 // Wild mothers stay away this long after a visitor has acted, to leave them the room.
 const visitors_turn = 45 * ticks_per_second
 
+type Wait = Int where 0 <= it <= visitors_turn
+
 // A finale is a print that the exhibit makes by itself, before it goes on to the next sheet.
 type Inking = bare | print | finale
 
@@ -37,7 +39,7 @@ pub type Exhibit {
   pub readonly welcomes_wild: Bool = true,
   pub readonly studied: GalleryId? = none,
   inking: Inking = :bare,
-  wait: Size = 0,
+  wait: Wait = 0,
   invited: Size = 0,
 }
   // An eaten bit stays with its gallery for as long as its sheet is on show. The picture knows a
@@ -64,6 +66,11 @@ pub fn Exhibit.is_inked(self) -> Bool { @inking is not :bare }
 pub fn Exhibit.carry_out(edit self, request: Request) {
   claim (@world.seed != old @world.seed) == (request is :fresh_sheet)
 
+  // Adding to the sheet begins a visitor's turn, and no request cuts it short or sends a mother.
+  claim if succeeds and request is :start_tunnel(_, _) | :add_knot(_) { @wait == visitors_turn }
+  claim @wait >= old @wait
+  claim if old @world.arrival is none { @world.arrival is none }
+
   match request {
     :start_tunnel(species, at) => @start_tunnel(species, at)
     :extend_tunnel(to) => @world.extend_tunnel(to)
@@ -77,7 +84,7 @@ pub fn Exhibit.carry_out(edit self, request: Request) {
   }
 }
 
-fn Exhibit.peel_next_sheet(edit self, wait: Size) {
+fn Exhibit.peel_next_sheet(edit self, wait: Wait) {
   self = Exhibit { world: World(@world.seed +% 1), welcomes_wild: @welcomes_wild, wait }
 }
 
@@ -101,6 +108,11 @@ pub fn Exhibit.step(edit self) {
   // A sheet is never taken away from a visitor who has added to it, inked it or is studying it.
   claim if old (@is_touched or @inking is :print or @studied is not none) {
     @world.seed == old @world.seed
+  }
+
+  // No wild mother sets out while they're switched off, or until the wait has run down.
+  claim if old (@wait > 0 or not @welcomes_wild) {
+    @wait >= old @wait - 1 and (old @world.arrival is not none or @world.arrival is none)
   }
 
   @world.step()
