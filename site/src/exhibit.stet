@@ -76,7 +76,7 @@ pub fn Exhibit.carry_out(edit self, request: Request) {
     :extend_tunnel(to) => @world.extend_tunnel(to)
     :finish_tunnel => @world.finish_tunnel()
     :add_knot(at) => @add_knot(at)
-    :welcome_wild(are_welcome) => (@welcomes_wild, @wait) = (are_welcome, 0)
+    :welcome_wild(are_welcome) => @welcomes_wild = are_welcome
     :ink(is_inked) => @inking = if is_inked { :print } else { :bare }
     :study(at) => if gallery_near(@world.sheet, at) is some(id) { @studied = id }
     :stop_studying => @studied = none
@@ -116,8 +116,7 @@ pub fn Exhibit.step(edit self) {
   }
 
   @world.step()
-  if not @welcomes_wild { return }
-  if @wait > 0 { @wait -= 1 } else { @invite_wild_mother() }
+  if @wait > 0 { @wait -= 1 } else if @welcomes_wild { @invite_wild_mother() }
 }
 
 fn Exhibit.invite_wild_mother(edit self) {
