@@ -1,5 +1,5 @@
 import shading { direction, vec2 }
-import test_tabs { css, open_tab }
+import test_tabs { css, open_tab, wait }
 import ./rules/senses { feeler_angle }
 import ./visit { Visit, is_bark, is_dark, is_pale }
 import ./rules/larva { Stage }
@@ -59,6 +59,27 @@ test "a knot goes where it's put and keeps mothers out, until a fresh sheet is p
   visit.click("Peel another")
   visit.look()
   expect is_bark(visit.color_at(knot)) and is_bark(visit.color_at(tunnel))
+}
+
+test "the browser asks before it leaves a sheet that's been added to, and no other" {
+  set_time_limit(1200s)
+  tool = each("Elm", "Knot")
+  var visit = Visit()
+  tab = copy visit.tab
+  for is_put_aside in [true, false] {
+    visit.click(tool)
+    visit.drag(vec2(1100, 450), vec2(1100, 450))
+    wait(250ms)
+    if is_put_aside {
+      visit.click("Fresh sheet")
+      visit.click("Peel another")
+      wait(250ms)
+    }
+
+    tab.reload()
+    wait(500ms)
+    expect tab.browser_messages().size == if is_put_aside { 0 } else { 1 }
+  }
 }
 
 test "zooming and pinching magnify the galleries, and start no nursery" {
