@@ -65,6 +65,13 @@ task find_gpu {
   }
 }
 
+// A sheet is saved nowhere, so leaving the page loses it.
+task guard_visitors_sheet {
+  run while @is_touched
+
+  await router.ask_before_leaving("Leave this sheet? What you drew on it will be gone.")
+}
+
 pub fn play(canvas: HTMLCanvasElement) {
   // An address such as "?sheet=7" always gives the same sheet.
   var exhibit = Exhibit.opening(router.query("sheet")?.to_int() else Random.below(1_000_000))
