@@ -67,6 +67,11 @@ pub fn Visit.drag(self, from: Vec2, to: Vec2) {
   @tab.pointer_up()
 }
 
+pub fn Visit.press(self, key: Str, times: Int = 1) {
+  @coarsen()
+  for _ in 0..times { @tab.press(key) }
+}
+
 pub fn Visit.draw_tunnel(edit self, from: Vec2, to: Vec2, species: Species = :elm) {
   @drag(from, to)
   @twin.carry_out(:start_tunnel(species, from))
