@@ -8,6 +8,21 @@ html, body { height: 100%; margin: 0; overflow: hidden; background: #10150c; }
 
 canvas { position: fixed; inset: 0; width: 100%; height: 100%; touch-action: none; cursor: crosshair; }
 
+/* The sight and the hint about keys only show while the keyboard is on the sheet. */
+canvas:focus-visible { outline-offset: -3px; }
+main:not(:has(canvas:focus-visible)) :is(.sight, .keys) { display: none; }
+
+.sight {
+  position: fixed;
+  width: 20px;
+  height: 20px;
+  translate: -50% -50%;
+  border: 2px solid white;
+  border-radius: 50%;
+  box-shadow: 0 0 0 2px black, inset 0 0 0 1px black;
+  pointer-events: none;
+}
+
 .heading {
   position: fixed;
   inset: 0 0 auto;

@@ -12,7 +12,9 @@ import ./tools
 view Page() {
   <main class="dark" class.inked={stage.rolled > 0.5}>
     <canvas
-      role="img"
+      role="application"
+      tabindex="0"
+      aria-describedby="keys"
       aria-label="The inside of a sheet of bark, where beetle larvae tunnel away from their mothers."
       on.mount={await stage.play(element)}
       on.pointerdown={tools.press(event)}
@@ -21,11 +23,15 @@ view Page() {
       on.pointercancel={tools.cancel(event)}
       on.wheel.prevent={tools.pan(gestures.wheel(event, always_zooms: true))}
       on.contextmenu={event.prevent_default()}
+      on.keydown={tools.press_key(event)}
+      on.keyup={if event.key == "Shift" { tools.release_keys() }}
+      on.blur={tools.release_keys()}
     ></canvas>
     <Heading/>
     if stage.finding is some(finding) { <FieldNote finding={finding}/> }
     <ZoomButtons/>
     <Toolbar/>
+    <div class="sight" style.left="{tools.sight.x}px" style.top="{tools.sight.y}px"></div>
     if stage.has_gpu == false {
       <p class="no-gpu" role="alert">"This page needs a browser with WebGPU."</p>
     }

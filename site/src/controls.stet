@@ -12,6 +12,7 @@ pub view Heading() {
     <hgroup>
       <h1>"Under the Bark"</h1>
       <p class="hint">{words.tool_hint(tools.tool)}</p>
+      <p class="hint keys" id="keys">{words.key_hint}</p>
     </hgroup>
     <Census/>
   </header>

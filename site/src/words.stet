@@ -20,6 +20,8 @@ pub table tool_hint(tool: Tool) -> Str {
   :look            => "Point at a gallery for its story. Scroll or pinch to zoom, and drag to move."
 }
 
+pub const key_hint = "Arrows aim, Enter taps, Shift and arrows draw, and + and − zoom."
+
 pub table stage_name(stage: Stage) -> Str {
   :egg         => "Eggs"
   :feeding     => "Feeding"

@@ -27,6 +27,9 @@ pub fn Lens.follow(edit self, from: Vec2, to: Vec2, growth: F32) {
   @focus = (@focus + held - @to_sheet(to)).max(sheet_size / 2 - slack).min(sheet_size / 2 + slack)
 }
 
+// The nearest pixel that's clear of the margins.
+pub fn Lens.within_margins(self, pixel: Vec2) -> Vec2 { pixel.max(margin).min(@window - margin) }
+
 pub fn Lens.can_zoom_in(self) -> Bool { @scale < Lens(@window).scale * most_zoom }
 pub fn Lens.can_zoom_out(self) -> Bool { @scale > Lens(@window).scale }
 
