@@ -32,6 +32,8 @@ pub type Sheet { bits: List<Bit>, pub readonly galleries: List<Gallery> = [] }
   claim has_walls(@bits)
   // Each gallery is credited with exactly the bits that it holds, so no bit feeds anyone twice.
   claim every id, gallery in @galleries { gallery.eaten + gallery.hollowed == area(@bits, id) }
+  // All that a tunnel holds counts toward its meal.
+  claim every gallery in @galleries { gallery.chamber is not none or gallery.hollowed == 0 }
   claim every bit in @bits {
     if bit is :eaten(id) { id < @galleries.size }
   }
