@@ -51,6 +51,10 @@ pub type Exhibit {
       @world.sheet.galleries.is_empty()
     }
   }
+  // It's never forgotten that a visitor has added to this sheet.
+  claim every method {
+    if @world.seed == old @world.seed and old @is_touched { @is_touched }
+  }
 
 pub fn Exhibit.new(seed: Int) -> Exhibit { Exhibit { world: World(seed) } }
 
@@ -67,7 +71,10 @@ pub fn Exhibit.carry_out(edit self, request: Request) {
   claim (@world.seed != old @world.seed) == (request is :fresh_sheet)
 
   // Adding to the sheet begins a visitor's turn, and no request cuts it short or sends a mother.
-  claim if succeeds and request is :start_tunnel(_, _) | :add_knot(_) { @wait == visitors_turn }
+  claim if succeeds and request is :start_tunnel(_, _) | :add_knot(_) {
+    @is_touched and @wait == visitors_turn
+  }
+
   claim @wait >= old @wait
   claim if old @world.arrival is none { @world.arrival is none }
 
@@ -106,8 +113,9 @@ fn Exhibit.add_knot(edit self, at: Vec2) {
 
 pub fn Exhibit.step(edit self) {
   // A sheet is never taken away from a visitor who has added to it, inked it or is studying it.
+  // Time doesn't undo any of those either, so that goes for every later tick too.
   claim if old (@is_touched or @inking is :print or @studied is not none) {
-    @world.seed == old @world.seed
+    @world.seed == old @world.seed and @inking == old @inking and @studied == old @studied
   }
 
   // No wild mother sets out while they're switched off, or until the wait has run down.
