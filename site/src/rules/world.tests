@@ -94,13 +94,20 @@ test "after a tap, even a shaky one, each species bores its own shape" {
   expect fewest <= world.mothers.size <= most
 }
 
+// Each larva has a chamber just if it ate its fill, and that takes in the end of its tunnel.
 fn expect_fair_endings(world: World) {
   for larva in world.larvae {
     gallery = world.sheet.galleries[larva.gallery]
     expect larva.stage
       == if gallery.eaten >= larva.species.full_meal { :flown } else { :crowded_out }
     expect (gallery.chamber is not none) == (larva.stage == :flown)
+    if gallery.chamber is some(chamber) { expect_to_enclose(chamber, gallery.bites[larva.age]) }
   }
+}
+
+// A disc's center is rounded to a sixteenth of a bit, and so is its radius.
+fn expect_to_enclose(outer: Disc, inner: Disc) {
+  expect (outer.center() - inner.center()).length() + inner.radius() < outer.radius() + 0.08
 }
 
 test "in a whole nursery, the well fed get chambers and the crowded end early" {
