@@ -5,14 +5,24 @@ A sheet of bark lies on the forest floor, inside up. Mother beetles bore into it
     stet prove   # proves the claims
     stet test    # takes some minutes, since its GPU is drawn in software
 
+## Questions for the owner
+The spec doesn't settle these.
+- **Is a chamber that's no wider than its tunnel good enough?** About one well-fed larva in eight on a crowded sheet is cornered, and pupates where its head is. It's inked red, but shows no swelling. It could back up to find more room.
+- **Should a very short stroke get eggs?** A mother lays a body's length behind her head, so the end of each tunnel has none, and a stroke of under about 20 bits has none at all. It could count as a tap.
+- **Should a sheet outlast a reload?** The browser asks before it leaves one that's been added to, but nothing is saved, and a phone may close a tab without asking.
+- **Should washing or zooming keep a full sheet on show?** Neither does, so one that only wild beetles have carved is inked again within 13 seconds, and then replaced.
+
 ## What you can do
 - **Elm, Ash, Spruce:** drag to draw a mother's tunnel, or tap and she bores her species' own shape. She stops where she can't get past something.
 - **Knot:** tap to put a knot in the larvae's way.
 - **Look:** point at a gallery to read its story, and to see what its larva senses.
 - **Ink** rolls the sheet into a woodcut, with its chambers in red. **Save a print** downloads that as a PNG.
 - Scroll or pinch to zoom, pause or hurry time, or peel a **fresh sheet**.
+- **By keyboard,** Tab to the sheet. The arrows move a sight, Enter or Space taps there, Shift with the arrows draws, and +, - and 0 zoom. At the window's edge, the sight pushes a magnified sheet along.
 
-Wild mothers fly in by themselves, unless you switch them off, and none sets out for 45 seconds after you begin a tunnel. Left alone, the sheet fills up in a few minutes, is inked, and gives way to the next. A sheet that you've drawn on stays until you put it aside or reload the page. An address such as `?sheet=7` always opens the same sheet.
+In a tall window the sheet is turned a quarter clockwise. A saved print always lies lengthwise.
+
+Wild mothers fly in by themselves, unless you switch them off, and none sets out for 45 seconds after you begin a tunnel or add a knot. Those are the sheet's seconds, which stop while it's paused and go faster in a hurry. Left alone, the sheet fills up in a few minutes, is inked, and gives way to the next. A sheet that you've drawn on stays until you put it aside or leave the page, and you're asked before either. An address such as `?sheet=7` always opens the same sheet.
 
 The three species are loosely modeled on real ones, and their numbers were chosen by eye.
 
@@ -25,20 +35,23 @@ The sheet is a grid of 1360 by 800 *bits* of bark. A *gallery* is all that one l
 - **A larva turns toward the most room that it senses.** It has seven ways to turn. A way is *open* if its bite would hold some fresh bark, and nothing that's hard, another's or part of another's wall. In a tick, a larva's gallery gains at most one disc, and nothing else ever adds to it. If that's a bite, it's the bite along an open way that no other open way beats for room.
   - The room along a way is a weighted sum of 13 feelers, the same on the left as on the right. If every feeler on one side finds more bark than its twin, a turn to that side has more room than the same turn to the other.
   - The bark's fibers nudge a larva's head between bites, by less than its gentlest turn, so it always ends up turned to the side that it chose. That leaves out a larva that has gone round 1,500 times.
-  - The proof stops at the trigonometry. A feeler counts the unbroken bark along its line, but where each line and each way's bite lie is only tested.
-- **Only the crowded end early.** A larva is crowded out only if it has no open way and hasn't eaten its fill. A well-fed one that's cornered gets a chamber, though that may be no wider than its tunnel.
+  - The proof takes the feelers' readings as given. That each is the unbroken bark along its own line is only tested, and so is where each way's bite lies.
+- **Only the crowded end early.** A larva is crowded out only if it has no open way and hasn't eaten its fill, toward which every bit of its tunnel counts. A well-fed one that's cornered gets a chamber, though that may be no wider than its tunnel.
 - **A chamber comes only after a full meal.** No gallery has a chamber until its tunnel has eaten the required amount, and no larva becomes a pupa or a beetle without having eaten all that its species needs.
 - **The discs that the picture is drawn from are true to the grid.** A gallery's bites and chamber cover exactly the bits that it holds, and they're only ever added to. A knot is accepted just if it's all on uneaten bark, and none of it is ever eaten.
-- **A visitor's sheet stays.** Only the request for a fresh sheet replaces one that a visitor has added to, inked or is studying. That the right requests count as adding, inking and studying is only tested.
+- **A mother skips no part of her route.** She takes its points in order, and is only done with one when she's within five bits of it. That she heads for it is only tested.
+- **A visitor's sheet stays.** Once a request for a tunnel or a knot has succeeded, only the request for a fresh sheet replaces that one. Nor does time replace one that a visitor has inked or is studying. Which requests begin and end inking and studying is only tested.
+- **A visitor gets their turn.** No wild mother sets out on a sheet for 45 seconds after a tunnel is begun or a knot is added there, whatever else is asked, or while they're switched off.
 
 These proofs reach as far as the `Exhibit`. The frame loop that holds it, and the controls that send it requests, are only tested.
 
 **Only tested:**
-- Where the feelers point and where each way's bite lies, against plain trigonometry. All seven ways get taken, a larva with room all round goes straight on, and tunnels bend away from siblings and knots.
+- What the feelers find and where each way's bite lies, against plain trigonometry. All seven ways get taken, a larva with room all round goes straight on, and tunnels bend away from siblings and knots.
 - Eggs are evenly spaced on both sides, and tunnels widen with age.
-- Every larva hatches and comes to an end. A lone one on open bark is never crowded out, and takes a wide chamber as soon as it's full.
+- Every larva hatches and comes to an end. A lone one on open bark is never crowded out, and takes a wide chamber as soon as it's full. Every chamber takes in the end of its tunnel.
 - The only bits that can't be eaten are the knots and what lies beyond the sheet's edge.
-- When wild mothers come, and when a full sheet is inked and replaced.
+- That wild mothers do come, and when a full sheet is inked and replaced.
+- No window mirrors or stretches the sheet. The keyboard can use every tool, and the browser asks before it leaves a visitor's sheet.
 - The picture, from the discs on. Each disc is stamped once, the stamps cut out just the eaten bits, two galleries' discs never touch, and thin walls show in the woodcut. Page tests run a twin of the world, and look for each kind of creature where the twin says it is. They also read the census and the field notes. Of a saved print, they check only its name, its width and that it isn't blank.
 
 No rule is left to a check at run time.
@@ -49,6 +62,6 @@ It has only been run on Chromium's software GPU, so its frame rate on a real one
 It's all in site/src.
 - **rules/** is the world, and needs no GPU. Start with sheet.stet, and then larva.stet and world.stet, which between them hold most of the claims. turns.stet is only for the proof of a whole tick.
 - **picture/** draws it, starting from picture.stet. There are no image files.
-- **exhibit.stet** decides when wild mothers come, **stage.stet** runs the frames, and **tools.stet** reads the pointer. The rest is the page.
+- **exhibit.stet** decides when wild mothers come, **stage.stet** runs the frames, and **tools.stet** reads the pointer and the keys. The rest is the page.
 
-The page uses Stet's look, icons, dialog, toasts, tooltips, gestures and zoom buttons. It leaves out `Zoomable` itself, which magnifies markup and takes every drag for panning: here a drag draws, and the shaders redraw the sheet sharply at each scale. It has no keyboard shortcuts, so it leaves out widgets/shortcuts.
+The page uses Stet's look, icons, dialog, toasts, tooltips, gestures and zoom buttons. It leaves out `Zoomable` itself, which magnifies markup and takes every drag for panning: here a drag draws, and the shaders redraw the sheet sharply at each scale. It leaves out widgets/shortcuts, which runs a page's commands from anywhere: these keys only steer the sheet while it has the focus, and a stroke lasts as long as Shift is held.
