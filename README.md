@@ -39,9 +39,9 @@ The sheet is a grid of 1360 by 800 *bits* of bark. A *gallery* is all that one l
 - **Only the crowded end early.** A larva is crowded out only if it has no open way and hasn't eaten its fill, toward which every bit of its tunnel counts. A well-fed one that's cornered gets a chamber, though that may be no wider than its tunnel.
 - **A chamber comes only after a full meal.** No gallery has a chamber until its tunnel has eaten the required amount, and no larva becomes a pupa or a beetle without having eaten all that its species needs.
 - **The discs that the picture is drawn from are true to the grid.** A gallery's bites and chamber cover exactly the bits that it holds, and they're only ever added to. A knot is accepted just if it's all on uneaten bark, and none of it is ever eaten.
-- **A mother skips no part of her route.** She takes its points in order, and is only done with one when she's within five bits of it. That she heads for it is only tested.
+- **A mother skips no part of her route.** As she bores, she takes its points in order, and is only done with one when she's beside it. That she heads for it, and that this means within five bits, is only tested.
 - **A visitor's sheet stays.** Once a request for a tunnel or a knot has succeeded, only the request for a fresh sheet replaces that one. Nor does time replace one that a visitor has inked or is studying. Which requests begin and end inking and studying is only tested.
-- **A visitor gets their turn.** No wild mother sets out on a sheet for 45 seconds after a tunnel is begun or a knot is added there, whatever else is asked, or while they're switched off.
+- **A visitor gets their turn.** Beginning a tunnel or adding a knot starts a wait that no request shortens. No wild mother sets out until it's over, or while they're switched off. That it lasts 45 seconds is only tested.
 
 These proofs reach as far as the `Exhibit`. The frame loop that holds it, and the controls that send it requests, are only tested.
 
