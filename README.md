@@ -5,13 +5,6 @@ A sheet of bark lies on the forest floor, inside up. Mother beetles bore into it
     stet prove   # proves the claims
     stet test    # takes some minutes, since its GPU is drawn in software
 
-## Questions for the owner
-The spec doesn't settle these.
-- **Is a chamber that's no wider than its tunnel good enough?** About one well-fed larva in eight on a crowded sheet is cornered, and pupates where its head is. It's inked red, but shows no swelling. It could back up to find more room.
-- **Should a very short stroke get eggs?** A mother lays a body's length behind her head, so the end of each tunnel has none, and a stroke of under about 20 bits has none at all. It could count as a tap.
-- **Should a sheet outlast a reload?** The browser asks before it leaves one that's been added to, but nothing is saved, and a phone may close a tab without asking.
-- **Should washing or zooming keep a full sheet on show?** Neither does, so one that only wild beetles have carved is inked again within 13 seconds, and then replaced.
-
 ## What you can do
 - **Elm, Ash, Spruce:** drag to draw a mother's tunnel, or tap and she bores her species' own shape. She stops where she can't get past something.
 - **Knot:** tap to put a knot in the larvae's way.
@@ -28,6 +21,11 @@ The three species are loosely modeled on real ones, and their numbers were chose
 
 ## The rules
 The sheet is a grid of 1360 by 800 *bits* of bark. A *gallery* is all that one larva has eaten, or all that the mothers of one nursery have.
+
+The owner has settled what the spec leaves open:
+- A cornered larva's chamber may be no wider than its tunnel.
+- Where open ways tie for room, the straighter wins, and then left before right.
+- A sheet doesn't outlast a reload, for now.
 
 **Proved**, for calls that return:
 - **Each bit is eaten at most once.** An eaten bit stays with its gallery through every tick and every request of a visitor's, until an empty sheet replaces the whole one. A bite or a chamber changes only the uneaten bark under it, and every gallery is credited with exactly as many bits as it holds.
@@ -46,7 +44,7 @@ The sheet is a grid of 1360 by 800 *bits* of bark. A *gallery* is all that one l
 These proofs reach as far as the `Exhibit`. The frame loop that holds it, and the controls that send it requests, are only tested.
 
 **Only tested:**
-- What the feelers find and where each way's bite lies, against plain trigonometry. All seven ways get taken, a larva with room all round goes straight on, and tunnels bend away from siblings and knots.
+- What the feelers find and where each way's bite lies, against plain trigonometry. All seven ways get taken, a tie goes to the straighter and then to the left, and tunnels bend away from siblings and knots.
 - Eggs are evenly spaced on both sides, and tunnels widen with age.
 - Every larva hatches and comes to an end. A lone one on open bark is never crowded out, and takes a wide chamber as soon as it's full. Every chamber takes in the end of its tunnel.
 - The only bits that can't be eaten are the knots and what lies beyond the sheet's edge.

@@ -53,6 +53,14 @@ test "a larva with room all round goes straight on" {
   expect larva.choose_way(sheet) == Way.ahead
 }
 
+test "where ways tie for room, the straighter wins, and then left before right" {
+  preferred = [Way.ahead, :bear_left, :bear_right, :left, :right, :hard_left, :hard_right]
+  for first, way in preferred {
+    rooms = Way.all.map(it => if preferred[first..].has(it) { some(100) } else { none })
+    expect senses.roomiest(rooms) is some(best) and Way.all[best] == way
+  }
+}
+
 test "each bite is a stride ahead, and turned a little toward its own way" {
   (heading, age) = (each(0.0, 2.0, -1.3), each(0, 60, 200))
   head = Disc(vec2(400, 400), Species.elm.radius_at(age))
