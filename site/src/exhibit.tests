@@ -75,3 +75,19 @@ test "a sheet that a visitor has drawn on, inked or is studying is never replace
   exhibit.run(620)
   expect exhibit.world.seed == 1
 }
+
+test "a sheet that's washed after it has inked itself stays, bare, until it's put aside" {
+  set_time_limit(120s)
+  var exhibit = Exhibit.opening(1)
+  exhibit.run(201)
+  expect exhibit.is_inked()
+  exhibit.carry_out(:ink(false))
+  exhibit.run(300)
+  expect exhibit.world.seed == 1 and not exhibit.is_inked() and not exhibit.is_touched
+
+  exhibit.carry_out(:fresh_sheet)
+  while not exhibit.is_inked() and exhibit.world.ticks < 60 * 600 { exhibit.step() }
+  expect exhibit.is_inked() and exhibit.world.seed == 2
+  exhibit.run(14)
+  expect exhibit.world.seed == 3
+}
