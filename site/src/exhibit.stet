@@ -13,6 +13,7 @@ pub type Request =
   | add_knot(at: Vec2)
   | welcome_wild(Bool)
   | ink(Bool)
+  | magnify
   | study(at: Vec2)
   | stop_studying
   | fresh_sheet
@@ -31,13 +32,15 @@ type Wait = Int where 0 <= it <= visitors_turn
 // A finale is a print that the exhibit makes by itself, before it goes on to the next sheet.
 type Inking = bare | print | finale
 
-// `is_touched` says whether the visitor has added anything to this sheet. `wait` is the ticks until
-// the next wild mother comes, and `invited` is how many have.
+// `is_touched` says whether the visitor has added anything to this sheet, and `is_kept` whether
+// they've washed or magnified it. `wait` is the ticks until the next wild mother comes, and
+// `invited` is how many have.
 pub type Exhibit {
   pub readonly world: World,
   pub readonly is_touched: Bool = false,
   pub readonly welcomes_wild: Bool = true,
   pub readonly studied: GalleryId? = none,
+  is_kept: Bool = false,
   inking: Inking = :bare,
   wait: Wait = 0,
   invited: Size = 0,
@@ -51,9 +54,12 @@ pub type Exhibit {
       @world.sheet.galleries.is_empty()
     }
   }
-  // It's never forgotten that a visitor has added to this sheet.
+  // It's never forgotten that a visitor has added to this sheet, or has washed or magnified it.
   claim every method {
     if @world.seed == old @world.seed and old @is_touched { @is_touched }
+  }
+  claim every method {
+    if @world.seed == old @world.seed and old @is_kept { @is_kept }
   }
 
 pub fn Exhibit.new(seed: Int) -> Exhibit { Exhibit { world: World(seed) } }
@@ -78,6 +84,16 @@ pub fn Exhibit.carry_out(edit self, request: Request) {
   claim @wait >= old @wait
   claim if old @world.arrival is none { @world.arrival is none }
 
+  // Washing or magnifying keeps this sheet and no other, and doesn't count as adding to it.
+  claim if request is :ink(false) | :magnify {
+    succeeds and @is_kept and @is_touched == old @is_touched
+  } else {
+    @is_kept == (old @is_kept and request is not :fresh_sheet)
+  }
+
+  // No request but inking or washing changes how the same sheet is inked.
+  claim if request is not :ink(_) | :fresh_sheet { @inking == old @inking }
+
   match request {
     :start_tunnel(species, at) => @start_tunnel(species, at)
     :extend_tunnel(to) => @world.extend_tunnel(to)
@@ -85,6 +101,7 @@ pub fn Exhibit.carry_out(edit self, request: Request) {
     :add_knot(at) => @add_knot(at)
     :welcome_wild(are_welcome) => @welcomes_wild = are_welcome
     :ink(is_inked) => @inking = if is_inked { :print } else { :bare }
+    :magnify => {}
     :study(at) => if gallery_near(@world.sheet, at) is some(id) { @studied = id }
     :stop_studying => @studied = none
     :fresh_sheet => @peel_next_sheet(visitors_turn)
@@ -112,9 +129,9 @@ fn Exhibit.add_knot(edit self, at: Vec2) {
 }
 
 pub fn Exhibit.step(edit self) {
-  // A sheet is never taken away from a visitor who has added to it, inked it or is studying it.
-  // Time doesn't undo any of those either, so that goes for every later tick too.
-  claim if old (@is_touched or @inking is :print or @studied is not none) {
+  // Time never inks, washes or replaces a sheet that a visitor has added to, washed, magnified or
+  // inked, or is studying. It doesn't undo any of those either, so that goes for every later tick.
+  claim if old (@is_touched or @is_kept or @inking is :print or @studied is not none) {
     @world.seed == old @world.seed and @inking == old @inking and @studied == old @studied
   }
 
