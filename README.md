@@ -15,7 +15,7 @@ A sheet of bark lies on the forest floor, inside up. Mother beetles bore into it
 
 In a tall window the sheet is turned a quarter clockwise. A saved print always lies lengthwise.
 
-Wild mothers fly in by themselves, unless you switch them off, and none sets out for 45 seconds after you begin a tunnel or add a knot. Those are the sheet's seconds, which stop while it's paused and go faster in a hurry. Left alone, the sheet fills up in a few minutes, is inked, and gives way to the next. A sheet that you've drawn on stays until you put it aside or leave the page, and you're asked before either. An address such as `?sheet=7` always opens the same sheet.
+Wild mothers fly in by themselves, unless you switch them off, and none sets out for 45 seconds after you begin a tunnel or add a knot. Those are the sheet's seconds, which stop while it's paused and go faster in a hurry. Left alone, the sheet fills up in a few minutes, is inked, and gives way to the next. A sheet that you've drawn on stays until you put it aside or leave the page, and you're asked before either. Once you've washed a sheet, or had it on view magnified, time never inks or replaces it, even after you zoom out, and one that's inked already stays so until it's washed. That adds nothing to it, so you aren't asked before it goes. An address such as `?sheet=7` always opens the same sheet.
 
 The three species are loosely modeled on real ones, and their numbers were chosen by eye.
 
@@ -38,7 +38,7 @@ The owner has settled what the spec leaves open:
 - **A chamber comes only after a full meal.** No gallery has a chamber until its tunnel has eaten the required amount, and no larva becomes a pupa or a beetle without having eaten all that its species needs.
 - **The discs that the picture is drawn from are true to the grid.** A gallery's bites and chamber cover exactly the bits that it holds, and they're only ever added to. A knot is accepted just if it's all on uneaten bark, and none of it is ever eaten.
 - **A mother skips no part of her route.** As she bores, she takes its points in order, and is only done with one when she's beside it. That she heads for it, and that this means within five bits, is only tested.
-- **A visitor's sheet stays.** Once a request for a tunnel or a knot has succeeded, only the request for a fresh sheet replaces that one. Nor does time replace one that a visitor has inked or is studying. Which requests begin and end inking and studying is only tested.
+- **A visitor's sheet stays.** Once a request for a tunnel or a knot has succeeded, only the request for a fresh sheet replaces that one. The same goes for a request to wash it or a report that it's magnified, and time never changes whether such a sheet is inked. Nor does time replace one that a visitor has inked or is studying. Which requests begin and end inking and studying is only tested, and so is that the page reports a magnified sheet.
 - **A visitor gets their turn.** Beginning a tunnel or adding a knot starts a wait that no request shortens. No wild mother sets out until it's over, or while they're switched off. That it lasts 45 seconds is only tested.
 
 These proofs reach as far as the `Exhibit`. The frame loop that holds it, and the controls that send it requests, are only tested.

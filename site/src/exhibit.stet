@@ -100,8 +100,9 @@ pub fn Exhibit.carry_out(edit self, request: Request) {
     :finish_tunnel => @world.finish_tunnel()
     :add_knot(at) => @add_knot(at)
     :welcome_wild(are_welcome) => @welcomes_wild = are_welcome
-    :ink(is_inked) => @inking = if is_inked { :print } else { :bare }
-    :magnify => {}
+    :ink(true) => @inking = :print
+    :ink(false) => (@inking, @is_kept) = (:bare, true)
+    :magnify => @is_kept = true
     :study(at) => if gallery_near(@world.sheet, at) is some(id) { @studied = id }
     :stop_studying => @studied = none
     :fresh_sheet => @peel_next_sheet(visitors_turn)
@@ -148,7 +149,7 @@ fn Exhibit.invite_wild_mother(edit self) {
   @wait = wild_interval
   if @inking is not :finale and @world.invite(Species.all[@invited % Species.all.size]) {
     @invited += 1
-  } else if @world.is_still() and not @is_touched and @studied is none {
+  } else if @world.is_still() and not @is_touched and not @is_kept and @studied is none {
     @wind_up()
   }
 }

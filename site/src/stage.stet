@@ -44,7 +44,14 @@ pub var rolled: F32 = 0
 
 pub fn set_pace(chosen: Pace) { @pace = chosen }
 
-pub fn move_lens(from: Vec2, to: Vec2, growth: F32) { @lens.follow(from, to, growth) }
+pub fn move_lens(from: Vec2, to: Vec2, growth: F32) {
+  @lens.follow(from, to, growth)
+  report_magnifying()
+}
+
+fn report_magnifying() {
+  if @lens.is_magnified() { ask(:magnify) }
+}
 
 pub fn zoom(growth: F64) { move_lens(@lens.window / 2, @lens.window / 2, F32(growth)) }
 
@@ -82,6 +89,8 @@ pub fn play(canvas: HTMLCanvasElement) {
     last_frame = now
     if @has_gpu != true { continue }
 
+    fit_to(canvas)
+    report_magnifying()  // This comes after any request for a fresh sheet, so it keeps that too.
     carry_out_requests(edit exhibit)
     unspent += seconds * @pace.speed
     while unspent >= tick_seconds {
@@ -91,7 +100,6 @@ pub fn play(canvas: HTMLCanvasElement) {
 
     publish(exhibit)
     roll(seconds)
-    fit_to(canvas)
     draw(canvas, exhibit)
   }
 }

@@ -33,6 +33,9 @@ pub fn Lens.within_margins(self, pixel: Vec2) -> Vec2 { pixel.max(margin).min(@w
 pub fn Lens.can_zoom_in(self) -> Bool { @scale < Lens(@window).scale * most_zoom }
 pub fn Lens.can_zoom_out(self) -> Bool { @scale > Lens(@window).scale }
 
+// Scrolling in and then out by as much can leave a rounding error, which nobody could see.
+pub fn Lens.is_magnified(self) -> Bool { @scale > Lens(@window).scale * 1.0001 }
+
 pub fn Lens.to_sheet(self, pixel: Vec2) -> Vec2 {
   offset = (pixel - @window / 2) / @scale
   @focus + if @is_upright { vec2(offset.y, -offset.x) } else { offset }

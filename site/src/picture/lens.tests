@@ -27,6 +27,15 @@ test "the sheet can't be lost, and zooming out shows all of it again" {
   expect lens == whole and not lens.can_zoom_out()
 }
 
+test "the sheet is magnified by the least scroll, and isn't after one as far back" {
+  growth = F32(each(1..200)) * 0.0005 + 1
+  var lens = Lens(vec2(1280, 800))
+  lens.follow(vec2(250, 300), vec2(250, 300), growth)
+  expect lens.is_magnified()
+  lens.follow(vec2(250, 300), vec2(250, 300), 1 / growth)
+  expect not lens.is_magnified()
+}
+
 test "in a tall window the sheet is turned a quarter clockwise, and not turned over" {
   lens = Lens(vec2(390, 800))
   (top_left, top_right) = (lens.to_window(Vec2.zero()), lens.to_window(vec2(sheet_size.x, 0)))
