@@ -1,4 +1,5 @@
-import shading { vec2 }
+import shading { Vec2, vec2 }
+import ./rules/mother { Mother }
 
 fn Exhibit.run(edit self, seconds: Int) {
   for _ in 0..seconds * 60 { @step() }
@@ -90,4 +91,67 @@ test "a sheet that's washed after it has inked itself stays, bare, until it's pu
   expect exhibit.is_inked() and exhibit.world.seed == 2
   exhibit.run(14)
   expect exhibit.world.seed == 3
+}
+
+// Begins a stroke on the first sheet, with wild beetles off, and doesn't let go.
+fn holding_stroke(species: Species, from: Vec2, to: Vec2) -> Exhibit {
+  var exhibit = Exhibit.opening(1)
+  exhibit.carry_out(:welcome_wild(false))
+  exhibit.carry_out(:start_tunnel(species, from))
+  exhibit.carry_out(:extend_tunnel(to))
+  exhibit
+}
+
+// The mothers of the newest nursery, of whom there's one for each arm.
+fn Exhibit.arms(self) -> List<Mother> {
+  newest = @world.mothers.last() else panic("there's no nursery")
+  @world.mothers.filter(mother => mother.gallery == newest.gallery)
+}
+
+fn Exhibit.eggs_laid(self) -> Int {
+  gallery = @arms()[0].gallery
+  @world.larvae.count(larva => larva.nursery == gallery)
+}
+
+test "after a stroke that's too short for eggs, a mother goes on to her own shape once it's let go" {
+  (species, end, fewest, most) = each(
+    (Species.elm, vec2(1110, 450), 1, 1),
+    (Species.ash, vec2(1110, 450), 2, 2),
+    (Species.spruce, vec2(1110, 450), 3, 5),
+    (Species.spruce, vec2(1125, 450), 3, 5),
+  )
+
+  var exhibit = holding_stroke(species, vec2(1100, 450), end)
+  if each(false, true) {
+    exhibit.run(5)
+    expect exhibit.arms().map(arm => arm.at) == [end - vec2(4, 0)] and exhibit.eggs_laid() == 0
+  }
+
+  exhibit.carry_out(:finish_tunnel)
+  exhibit.run(20)
+  expect fewest <= exhibit.arms().size <= most and exhibit.eggs_laid() >= 30
+  expect exhibit.arms().all(arm => arm.has_stopped() and (arm.at - end).length() > 75)
+}
+
+test "a stroke that gives a few eggs is left at that" {
+  (species, eggs) = each((Species.elm, 3), (Species.ash, 2))
+  var exhibit = holding_stroke(species, vec2(1100, 450), vec2(1125, 450))
+  exhibit.carry_out(:finish_tunnel)
+  exhibit.run(20)
+  expect exhibit.arms().map(arm => arm.at) == [vec2(1121, 450)] and exhibit.eggs_laid() == eggs
+}
+
+test "a tap gives a whole nursery" {
+  var exhibit = holding_stroke(:elm, vec2(1100, 450), vec2(1100, 450))
+  exhibit.carry_out(:finish_tunnel)
+  exhibit.run(20)
+  expect exhibit.eggs_laid() == 48
+}
+
+test "a mother who's blocked before she has laid stays where she is" {
+  var exhibit = holding_stroke(:elm, vec2(1000, 65), vec2(1000, 0))
+  exhibit.carry_out(:finish_tunnel)
+  exhibit.run(20)
+  expect exhibit.arms().map(arm => arm.at.map(x => x.round())) == [vec2(1000, 56)]
+  expect exhibit.eggs_laid() == 0
 }
