@@ -136,6 +136,15 @@ pub fn World.step(edit self) {
   claim @larvae.size >= old @larvae.size
   claim every k, larva in old @larvae { had_one_turn(larva, old @sheet, @larvae[k], @sheet) }
 
+  // Nobody is left at the end of a finished stroke with no eggs.
+  claim every k, mother in @mothers {
+    if @guided != k
+        and mother.route.is_empty()
+        and not (mother.follows_habit or mother.is_blocked) {
+      any larva in @larvae { larva.nursery == mother.gallery }
+    }
+  }
+
   @ticks += 1
   @bring_in_arrival()
   if @ticks % boring_ticks == 0 { @bore_tunnels() }

@@ -87,11 +87,53 @@ test "a mother keeps to a stroke as far as its corner, however quick the hand" (
   for point in leg { expect been.any(at => (at - point).length() < 5) }
 }
 
+// The fewest and the most arms that each species' own shape has.
+table arm_counts(species: Species) -> (Int, Int) {
+  :elm    => (1, 1)
+  :ash    => (2, 2)
+  :spruce => (3, 5)
+}
+
 test "after a tap, even a shaky one, each species bores its own shape" {
-  (species, fewest, most) = each((Species.elm, 1, 1), (Species.ash, 2, 2), (Species.spruce, 3, 5))
+  species = each(Species.elm, Species.ash, Species.spruce)
+  (fewest, most) = arm_counts(species)
   var world = plain_world()
   world.draw_tunnel(species, [vec2(680, 400), vec2(681, 401)])
   expect fewest <= world.mothers.size <= most
+}
+
+type Slip = Int where -30 <= it <= 30
+
+// A stroke that's never let go shows what the stroke alone gives. It begins near the top of the
+// bark, so that some mothers are blocked.
+test "a mother goes on by herself, once, just if her stroke ends with no egg and she isn't blocked" (
+  species: Species,
+  depth: Slip,
+  slips: [(Slip, Slip); 2],
+  seconds_held: u8,
+) {
+  set_time_limit(120s)
+  start = vec2(600, 41 + F32(depth))
+  var held = plain_world()
+  expect held.start_tunnel(species, start)
+  for (x, y) in slips { held.extend_tunnel(start + vec2(F32(x), F32(y))) }
+  held.run(Int(seconds_held % 3))
+
+  var world = copy held
+  world.finish_tunnel()
+  world.run(20)
+  held.run(20)
+  expect held.mothers.size == 1 and not held.mothers[0].follows_habit
+
+  if held.mothers[0].is_blocked or not held.larvae.is_empty() {
+    expect world.mothers == held.mothers and world.sheet.galleries == held.sheet.galleries
+  } else {
+    (fewest, most) = arm_counts(species)
+    expect fewest <= world.mothers.size <= most
+    expect world.larvae.size >= 10 or held.mothers[0].at.y < 30  // The edge may cut her short.
+    expect world.mothers.all(arm => arm.follows_habit and arm.has_stopped())
+    expect_visible_walls(world)
+  }
 }
 
 // Each larva has a chamber just if it ate its fill, and that takes in the end of its tunnel.
