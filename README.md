@@ -6,7 +6,7 @@ A sheet of bark lies on the forest floor, inside up. Mother beetles bore into it
     stet test    # takes some minutes, since its GPU is drawn in software
 
 ## What you can do
-- **Elm, Ash, Spruce:** drag to draw a mother's tunnel, or tap and she bores her species' own shape. She stops where she can't get past something.
+- **Elm, Ash, Spruce:** drag to draw a mother's tunnel, or tap and she bores her species' own shape. If she comes to the end of a stroke without having laid an egg, she waits until it's let go, and then bores that shape from there, once. She stops where she can't get past something.
 - **Knot:** tap to put a knot in the larvae's way.
 - **Look:** point at a gallery to read its story, and to see what its larva senses.
 - **Ink** rolls the sheet into a woodcut, with its chambers in red. **Save a print** downloads that as a PNG.
@@ -38,6 +38,7 @@ The owner has settled what the spec leaves open:
 - **A chamber comes only after a full meal.** No gallery has a chamber until its tunnel has eaten the required amount, and no larva becomes a pupa or a beetle without having eaten all that its species needs.
 - **The discs that the picture is drawn from are true to the grid.** A gallery's bites and chamber cover exactly the bits that it holds, and they're only ever added to. A knot is accepted just if it's all on uneaten bark, and none of it is ever eaten.
 - **A mother skips no part of her route.** As she bores, she takes its points in order, and is only done with one when she's beside it. That she heads for it, and that this means within five bits, is only tested.
+- **A short stroke isn't the end of a nursery.** After a tick, a mother who has bored all of a finished stroke has an egg, or has set out on her own shape. Time gives no new route to one who has laid, is blocked, is still being led or has set out already. That she then bores that shape and lays along it is only tested.
 - **A visitor's sheet stays.** Once a request for a tunnel or a knot has succeeded, only the request for a fresh sheet replaces that one. The same goes for a request to wash it or a report that it's magnified, and time never changes whether such a sheet is inked. Nor does time replace one that a visitor has inked or is studying. Which requests begin and end inking and studying is only tested, and so is that the page reports a magnified sheet.
 - **A visitor gets their turn.** Beginning a tunnel or adding a knot starts a wait that no request shortens. No wild mother sets out until it's over, or while they're switched off. That it lasts 45 seconds is only tested.
 

@@ -86,3 +86,21 @@ test "an inked sheet stays inked once it's magnified, and one that's peeled then
   expect_to_stay(tab, 400, false)
   expect population(tab) > 500
 }
+
+test "a finger that slips gives no eggs while it's down, and a whole nursery once it's lifted" {
+  set_time_limit(1200s)
+  tab = open_in_a_hurry()
+  tab.click("Wild beetles")
+  pass(5)
+  before = population(tab)
+
+  // In this window, these are the bits (1100, 450) and (1110, 450).
+  tab.point_at(css("canvas"), 1108.0, 506.0)
+  tab.pointer_down()
+  tab.point_at(css("canvas"), 1118.0, 506.0)
+  pass(5)
+  expect population(tab) == before
+  tab.pointer_up()
+  pass(20)
+  expect population(tab) >= before + 30
+}

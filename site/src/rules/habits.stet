@@ -9,6 +9,7 @@ const point_spacing: F32 = 4
 // One route for each arm of a nursery that's entered at `hall`.
 pub fn natural_routes(species: Species, hall: Vec2, seed: Int) -> List<List<Vec2>> {
   claim never panics  // A seed comes from the address, so it may be any Int.
+  claim not result.is_empty()
 
   (tilt, size) = (random(seed) - 0.5, random(seed +% 1))
   match species {

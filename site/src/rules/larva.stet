@@ -107,7 +107,7 @@ spec fn turns_toward(way: Way, before: F32, after: F32) -> Bool {
 pub fn Larva.step(edit self, edit sheet: Sheet) {
   proved require @agrees_with(sheet.galleries)
   claim takes_turn(old self, old sheet, self, sheet)
-  claim @agrees_with(sheet.galleries) and @gallery == old @gallery
+  claim @agrees_with(sheet.galleries) and @gallery == old @gallery and @nursery == old @nursery
   claim carries_on(old sheet, sheet)
     and leaves_others(old sheet.galleries, sheet.galleries, @gallery)
 
@@ -127,7 +127,7 @@ pub fn Larva.step(edit self, edit sheet: Sheet) {
 fn Larva.feed(edit self, edit sheet: Sheet) {
   proved require @is_due_to_feed() and @agrees_with(sheet.galleries)
   claim takes_turn(old self, old sheet, self, sheet)
-  claim @agrees_with(sheet.galleries) and @gallery == old @gallery
+  claim @agrees_with(sheet.galleries) and @gallery == old @gallery and @nursery == old @nursery
   claim carries_on(old sheet, sheet)
 
   if @pupate(edit sheet, @chamber(roomy_chamber)) or @advance(edit sheet) { return }

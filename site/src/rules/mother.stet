@@ -21,6 +21,7 @@ const near_enough: F32 = 5
 const body_length = 12
 
 // `route` is the points that she has yet to reach, and `trail` is where she has been, a bit apart.
+// Her eggs are spaced along the trail from its index `lays_from`.
 pub type Mother {
   pub readonly species: Species,
   pub readonly gallery: GalleryId,
@@ -28,8 +29,10 @@ pub type Mother {
   pub readonly heading: F32 = 0,
   pub readonly route: List<Vec2> = [],
   pub readonly trail: List<Vec2> = [],
+  lays_from: Size = 0,
   pub readonly follows_habit: Bool = false,
   pub readonly is_blocked: Bool = false,
+  pub readonly has_laid: Bool = false,
 }
 
 // Her gallery asks for no meal, so it isn't a larva's and never has a chamber.
@@ -46,8 +49,9 @@ pub fn land(edit sheet: Sheet, species: Species, at: Vec2) -> Mother? {
 
 pub fn Mother.extend_route(edit self, point: Vec2) { @route.push(point) }
 
+// She lays afresh from where she is, since an egg beside the trail so far could bar her new way.
 pub fn Mother.on_own_route(self, route: [Vec2]) -> Mother {
-  Mother { ..self, route, follows_habit: true }
+  Mother { ..self, route, lays_from: @trail.size, follows_habit: true }
 }
 
 // A hand that trembles during a tap hasn't led her anywhere.
@@ -57,15 +61,32 @@ pub fn Mother.has_been_led(self) -> Bool {
 
 pub fn Mother.has_stopped(self) -> Bool { @is_blocked or @route.is_empty() }
 
+// Whether she has bored all that was drawn for her, and has no egg to show for it.
+pub fn Mother.is_stranded(self) -> Bool {
+  @route.is_empty() and not (@has_laid or @is_blocked or @follows_habit)
+}
+
+// She has at most bored on, and has been given no new route.
+pub spec fn Mother.has_kept_on_from(self, was: Mother) -> Bool {
+  @follows_habit == was.follows_habit
+    and @route.size <= was.route.size
+    and (@has_laid or not was.has_laid)
+    and (@is_blocked or not was.is_blocked)
+}
+
 // Bores one bit along her route, and returns the egg that she laid there, if any.
 pub fn Mother.bore(edit self, edit sheet: Sheet) -> Larva? {
   claim carries_on(old sheet, sheet)
   claim @gallery == old @gallery and leaves_others(old sheet.galleries, sheet.galleries, @gallery)
   claim if result is some(egg) {
     egg.stage is :egg
+      and egg.nursery == @gallery
       and egg.agrees_with(sheet.galleries)
       and egg.gallery >= old sheet.galleries.size
   }
+
+  claim @has_laid == (old @has_laid or result is not none)
+  claim @has_kept_on_from(old self)
 
   // She takes the points of her route in order, and is only done with one when she's beside it.
   spec route = old @route
@@ -81,7 +102,10 @@ pub fn Mother.bore(edit self, edit sheet: Sheet) -> Larva? {
   @route.remove_range(0, @route.find_where(point => not @has_reached(point)) else @route.size)
   if @has_stopped() { return none }
   @is_blocked = not @advance(edit sheet, copy @route[0])
-  if @is_blocked { none } else { @lay(edit sheet) }
+  if @is_blocked { return none }
+  egg = try @lay(edit sheet)
+  @has_laid = true
+  egg
 }
 
 fn Mother.has_reached(self, point: Vec2) -> Bool { (point - @at).length() < near_enough }
@@ -108,8 +132,9 @@ fn Mother.advance(edit self, edit sheet: Sheet, goal: Vec2) -> Bool {
 // one is by a plug of chewed bark.
 fn Mother.lay(self, edit sheet: Sheet) -> Larva? {
   along = @trail.size - body_length
-  place = along % @species.egg_spacing
-  if along < 3 or (place != 0 and place != @species.egg_spacing / 2) { return none }
+  if along < @lays_from + 3 { return none }
+  place = (along - @lays_from) % @species.egg_spacing
+  if place != 0 and place != @species.egg_spacing / 2 { return none }
   right = (@trail[along + 3] - @trail[along - 3]).normalize_or_zero().perpendicular()
   outward = if place == 0 { right * -1 } else { right }
   niche = @trail[along] + outward * (tunnel_radius + wall + hatchling_radius + 0.9)

@@ -28,6 +28,11 @@ pub type World {
     every earlier in 0..later { @larvae[earlier].gallery != @larvae[later].gallery }
   }
   claim every mother in @mothers { mother.agrees_with(@sheet.galleries) }
+  claim every mother in @mothers {
+    if mother.has_laid {
+      any larva in @larvae { larva.nursery == mother.gallery }
+    }
+  }
   // No tunnel runs through a knot that's drawn.
   claim every knot in @knots { @sheet.is_all(:hard, knot) }
   // Only time moves a larva, and nothing else touches its gallery.
@@ -104,6 +109,9 @@ pub fn World.invite(edit self, species: Species) -> Bool {
 }
 
 fn World.bring_in_arrival(edit self) {
+  claim @mothers.size >= old @mothers.size
+  claim every k, was in old @mothers { identical(@mothers[k], was) }
+
   arrival = @arrival.take() else return
   if arrival.ticks_left > 0 {
     @arrival = Arrival { ..arrival, ticks_left: arrival.ticks_left - 1 }
@@ -115,8 +123,24 @@ fn World.bring_in_arrival(edit self) {
 
 // Each arm of a nursery is bored by a mother of its own, and they all share one gallery.
 fn World.follow_habits(edit self, index: Size) {
+  claim @mothers.size >= old @mothers.size and every k, mother in @mothers {
+    if k == index or k >= old @mothers.size {
+      mother.follows_habit
+    } else {
+      identical(mother, (old @mothers)[k])
+    }
+  }
+
   first = copy @mothers[index]
   for arm, route in habits.natural_routes(first.species, first.at, @seed +% @ticks +% index) {
+    invariant @mothers.size >= old @mothers.size and every k, mother in @mothers {
+      if (k == index and arm > 0) or k >= old @mothers.size {
+        mother.follows_habit
+      } else {
+        identical(mother, (old @mothers)[k])
+      }
+    }
+
     mother = first.on_own_route(route)
     if arm == 0 { @mothers[index] = mother } else { @mothers.push(mother) }
   }
@@ -145,9 +169,18 @@ pub fn World.step(edit self) {
     }
   }
 
+  // Time gives no new route to a mother who has laid, is blocked, is still being led or has gone
+  // her own way once already.
+  claim @mothers.size >= old @mothers.size and every k, was in old @mothers {
+    if was.has_laid or was.is_blocked or was.follows_habit or old @guided == k {
+      @mothers[k].has_kept_on_from(was)
+    }
+  }
+
   @ticks += 1
   @bring_in_arrival()
   if @ticks % boring_ticks == 0 { @bore_tunnels() }
+  @send_on_stranded_mothers()
 
   spec bored = @sheet
   @step_larvae()
@@ -179,7 +212,26 @@ fn World.step_larvae(edit self) {
 }
 
 fn World.bore_tunnels(edit self) {
+  claim @mothers.size == old @mothers.size
+  claim every k, was in old @mothers { @mothers[k].has_kept_on_from(was) }
+
   for edit mother in @mothers {
     if mother.bore(edit @sheet) is some(egg) { @larvae.push(egg) }
+  }
+}
+
+// A mother whose stroke is still held waits for more of it.
+fn World.send_on_stranded_mothers(edit self) {
+  claim every k, mother in @mothers { @guided == k or not mother.is_stranded() }
+  claim @mothers.size >= old @mothers.size and every k, was in old @mothers {
+    if @guided == k or not was.is_stranded() { identical(@mothers[k], was) }
+  }
+
+  for index in 0..@mothers.size {
+    invariant every k, mother in @mothers {
+      index <= k < old @mothers.size or @guided == k or not mother.is_stranded()
+    }
+
+    if @guided != index and @mothers[index].is_stranded() { @follow_habits(index) }
   }
 }

@@ -102,6 +102,20 @@ test "after a tap, even a shaky one, each species bores its own shape" {
   expect fewest <= world.mothers.size <= most
 }
 
+test "whichever way a finger slips, her own eggs don't bar a mother who goes on by herself" {
+  set_time_limit(120s)
+  (species, blank) = (each(Species.elm, Species.ash, Species.spruce), plain_world())
+  for length in [7, 13, 17] {
+    for turn in 0..12 {
+      (start, slip) = (vec2(500, 450), direction(F32(turn) * 0.53) * F32(length))
+      var world = copy blank
+      world.draw_tunnel(species, [start, start + slip])
+      world.run(9)
+      expect world.larvae.size >= 30 and not world.mothers.any(mother => mother.is_blocked)
+    }
+  }
+}
+
 type Slip = Int where -30 <= it <= 30
 
 // A stroke that's never let go shows what the stroke alone gives. It begins near the top of the
