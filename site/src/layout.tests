@@ -1,0 +1,81 @@
+// Where the controls and the sheet lie, in windows of many sizes.
+import test_tabs { BoundingBox, BrowserTab, TestColor, css, wait }
+import ./visit { Visit, is_ink, is_pale }
+
+with test_tabs
+
+const tool_names: List<Text> = ["Elm", "Ash", "Spruce", "Knot", "Look"]
+
+// This leaves out whatever isn't shown, as the zoom buttons aren't on a phone.
+fn control_boxes(tab: BrowserTab) -> List<BoundingBox> {
+  tab.bounding_boxes(css(".heading h1, .hint, .census, .toolbar, .zoom button"))
+}
+
+fn expect_no_lone_button(tab: BrowserTab) {
+  parts = tab.bounding_boxes(css(".toolbar > *"))
+  for part in parts {
+    middle = part.y + part.height / 2.0
+    expect parts.count(other => other.y < middle < other.y + other.height) >= 2
+  }
+}
+
+// The colors along a diagonal of the window, which change if the sheet moves.
+fn cross_section(tab: BrowserTab, width: Int, height: Int) -> List<TestColor> {
+  List.filled_by(11, k => {
+    tab.color_at(css("canvas"), F64(width * (k + 1) / 12), F64(height * (k + 1) / 12))
+  })
+}
+
+// An inked sheet is the easiest to find, since there's only paper around it.
+test "in a small window no control hides any bark, and no tool moves the sheet" {
+  set_time_limit(1200s)
+  var visit = Visit()
+  tab = copy visit.tab
+  visit.click("Pause")
+  visit.click("Ink")
+  tab.resize(96, 64)
+  wait(3s)
+
+  for (width, height) in [(360, 640), (390, 800), (640, 360), (800, 500), (844, 390)] {
+    tab.resize(width, height, pixel_ratio: 0.5)
+    wait(250ms)
+    sheet = cross_section(tab, width, height)
+    expect sheet.count(is_ink) >= 3
+    expect_no_lone_button(tab)
+    for tool in tool_names {
+      tab.click(tool)
+      wait(250ms)
+      expect cross_section(tab, width, height) == sheet
+      for box in control_boxes(tab) {
+        inner_edge = if box.y < F64(height / 2) { box.y + box.height } else { box.y }
+        for share in [0.1, 0.5, 0.9] {
+          expect is_pale(tab.color_at(css("canvas"), box.x + box.width * share, inner_edge))
+        }
+      }
+    }
+  }
+}
+
+test "choosing a tool doesn't undo a zoom, and nor does the hint about keys" {
+  set_time_limit(1200s)
+  var visit = Visit()
+  tab = copy visit.tab
+  visit.click("Pause")
+  tab.resize(800, 500, pixel_ratio: 0.25)
+  wait(250ms)
+  tab.click("Zoom in")
+  wait(250ms)
+  magnified = cross_section(tab, 800, 500)
+
+  for tool in tool_names {
+    tab.click(tool)
+    wait(250ms)
+    expect cross_section(tab, 800, 500) == magnified
+  }
+
+  tab.press("tab")
+  tab.focus(css("canvas"))
+  wait(250ms)
+  expect tab.is_visible(css(".keys")) and cross_section(tab, 800, 500) == magnified
+  expect tab.is_enabled("Zoom out")
+}
