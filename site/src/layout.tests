@@ -1,5 +1,8 @@
 // Where the controls and the sheet lie, in windows of many sizes.
-import test_tabs { BoundingBox, BrowserTab, TestColor, css, wait }
+import shading { Vec2, vec2 }
+import test_tabs { BoundingBox, BrowserTab, TestColor, css, open_blank_tab, wait }
+import ./picture/lens { Lens }
+import ./rules/outline { sheet_size }
 import ./visit { Visit, is_ink, is_pale }
 
 with test_tabs
@@ -78,4 +81,56 @@ test "choosing a tool doesn't undo a zoom, and nor does the hint about keys" {
   wait(250ms)
   expect tab.is_visible(css(".keys")) and cross_section(tab, 800, 500) == magnified
   expect tab.is_enabled("Zoom out")
+}
+
+// Where the page would put the whole grid, of which the bark is the middle part.
+fn sheet_box(width: Int, height: Int) -> BoundingBox {
+  lens = Lens(vec2(F32(width), F32(height)))
+  (a, b) = (lens.to_window(Vec2.zero()), lens.to_window(sheet_size))
+  (corner, size) = (a.min(b) + 0.01, (a - b).abs() - 0.02)
+  BoundingBox { x: F64(corner.x), y: F64(corner.y), width: F64(size.x), height: F64(size.y) }
+}
+
+// Each width is tried in the lowest window that's allowed, where the sheet is most hemmed in. The
+// styles change at multiples of 40 pixels, so the widths are on each side of those.
+fn windows() -> List<(Int, Int)> {
+  var sizes: List<(Int, Int)> = [(1376, 912), (768, 1024), (2560, 1440)]
+  for step in 360..=1280 by 40 {
+    for width in [step, step + 1, step + 39] {
+      sizes.push((width, if width < 640 { 640 } else { 360 }))
+    }
+  }
+
+  sizes
+}
+
+test "in every window, the controls are in view, apart, and clear of a sheet that keeps still" {
+  set_time_limit(1200s)
+  tab = open_blank_tab()
+  if each(false, true) { tab.add_touch_screen() }
+  tab.visit("/")
+
+  var places = Map<(Int, Int), BoundingBox>()
+  for tool in ["Elm", "Look"] {
+    tab.click(tool)
+    if tool == "Look" {
+      tab.press("tab")
+      tab.focus(css("canvas"))
+      expect tab.is_visible(css(".keys"))
+    }
+
+    for (width, height) in windows() {
+      tab.resize(width, height)
+      sheet = sheet_box(width, height)
+      expect places.get_or_insert((width, height), sheet) == sheet
+      expect sheet.width * sheet.height > F64(width * height) / 4.0
+      for box in control_boxes(tab) {
+        expect not box.overlaps(sheet) and box.x >= 0.0 and box.x + box.width <= F64(width)
+      }
+
+      parts = tab.bounding_boxes(css(".toolbar button, .wild, .zoom button, hgroup, .census"))
+      for k, part in parts { expect not parts[..k].any(other => other.overlaps(part)) }
+      expect_no_lone_button(tab)
+    }
+  }
 }
