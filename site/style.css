@@ -10,7 +10,7 @@ canvas { position: fixed; inset: 0; width: 100%; height: 100%; touch-action: non
 
 /* The sight and the hint about keys only show while the keyboard is on the sheet. */
 canvas:focus-visible { outline-offset: -3px; }
-main:not(:has(canvas:focus-visible)) :is(.sight, .keys) { display: none; }
+main:not(:has(canvas:focus-visible)) :is(.sight, .keys) { visibility: hidden; }
 
 .sight {
   position: fixed;
@@ -23,6 +23,8 @@ main:not(:has(canvas:focus-visible)) :is(.sight, .keys) { display: none; }
   pointer-events: none;
 }
 
+/* The sheet lies between the heading and the dock. Their heights must depend on the window alone,
+   since the sheet moves, and a zoom is undone, when either changes. */
 .heading {
   position: fixed;
   inset: 0 0 auto;
@@ -30,40 +32,53 @@ main:not(:has(canvas:focus-visible)) :is(.sight, .keys) { display: none; }
   justify-content: space-between;
   align-items: start;
   gap: 0.25rem 2rem;
-  padding: 0.5rem 1.25rem 1.25rem;
+  padding: 0.375rem 1.25rem 0;
   color: #f8ecd4;
-  background: linear-gradient(#0b1008d9, #0b1008a6 68%, transparent);
+  background: linear-gradient(#0b1008d9, #0b1008a6 calc(100% - 4px), transparent);
   text-shadow: 0 1px 3px black;
   pointer-events: none;
 }
 
 .inked .heading { color: #171a26; background: none; text-shadow: 0 0 4px #f6eeda, 0 0 8px #f6eeda; }
 
-.heading h1 { margin: 0; font-size: 1.6rem; font-weight: 500; line-height: 1.15; }
-.hint { margin: 0; opacity: 0.9; color: inherit; }
+.heading hgroup { display: grid; grid-template-columns: auto 1fr; gap: 0 1.5rem; align-items: baseline; }
+.heading h1 { grid-area: 1 / 1; margin: 0; font-size: 1.6rem; font-weight: 500; line-height: 1.15; }
+.hint { grid-area: 2 / 1 / auto / -1; margin: 0; line-height: 1.25; opacity: 0.9; color: inherit; }
+.keys { grid-area: 1 / 2; }
+.unchosen { visibility: hidden; }
 
-.census { display: flex; gap: 1.5rem; margin: 0; white-space: nowrap; }
+.census { display: flex; flex: none; justify-content: space-between; width: 22rem; margin: 0; white-space: nowrap; }
 .census div { display: flex; flex-direction: column-reverse; align-items: center; min-width: 2.5rem; }
 .census dt { font-size: 0.75rem; opacity: 0.9; color: inherit; }
 .census dd { margin: 0; font: 1.4rem/1.3 var(--font-heading); font-variant-numeric: lining-nums tabular-nums; }
 
-.toolbar {
+/* The toolbar is in the middle, unless it has to make way for the zoom buttons. */
+.dock {
   position: fixed;
-  inset: auto 0.5rem 0.5rem;
+  inset: auto 0 0;
+  display: grid;
+  grid-template-columns: 1fr auto 1fr;
+  align-items: center;
+  padding: 0 0.5rem 0.5rem;
+  pointer-events: none;
+}
+
+.toolbar {
+  grid-area: 1 / 2;
   display: flex;
-  flex-wrap: wrap;
-  justify-content: center;
   align-items: center;
   gap: 0.35rem 0.6rem;
-  width: fit-content;
-  margin: 0 auto;
   padding: 0.35rem;
   border: 1px solid #f8ecd422;
   border-radius: 0.8rem;
   background: #17120cee;
   box-shadow: 0 4px 18px #000a;
+  pointer-events: auto;
 }
 
+/* If a wide font leaves too little room, the switch's label wraps, within the row's height. */
+.toolbar > :not(.wild) { flex: none; }
+.toolbar .wild { line-height: 1.1; }
 .toolbar .segmented [aria-pressed=true] { color: #241505; background: #ecc585; }
 
 .field-note {
@@ -83,7 +98,8 @@ main:not(:has(canvas:focus-visible)) :is(.sight, .keys) { display: none; }
 .field-note progress { width: 100%; margin-top: 0.5rem; }
 .figures { font-weight: 600; font-variant-numeric: tabular-nums; }
 
-.zoom { position: fixed; inset: auto 0 6rem auto; }
+.zoom { grid-area: 1 / 3; justify-self: end; padding-left: 0.5rem; }
+.zoom > * { position: static; pointer-events: auto; }
 
 .ink { min-width: 5.5rem; }
 
@@ -91,20 +107,49 @@ main:not(:has(canvas:focus-visible)) :is(.sight, .keys) { display: none; }
 
 .no-gpu { position: fixed; inset: 45% 1rem auto; text-align: center; }
 
-@media (min-width: 1100px) {
-  .zoom { bottom: 0.35rem; }
+/* Buttons are taller on a touch screen. */
+@media (pointer: coarse) {
+  .dock { padding-bottom: 0.25rem; }
+  .toolbar { padding-block: 3px; }
 }
 
-@media (max-width: 760px) {
-  .heading { flex-direction: column; align-items: stretch; padding-inline: 0.75rem; }
+@media (max-width: 960px), (pointer: coarse) and (max-width: 1120px) {
+  .heading { column-gap: 1rem; padding-inline: 0.75rem; }
   .heading h1 { font-size: 1.25rem; }
   .hint { font-size: 0.75rem; }
-  .census { justify-content: space-between; gap: 0; }
+  .census { width: 19rem; }
   .census dd { font-size: 1rem; line-height: 1; }
 
-  /* The toolbar takes two rows, and fingers do the zooming. */
-  .toolbar { column-gap: 0.35rem; }
-  .toolbar [aria-label=Pace], .wild, .ink { order: 1; }
+  /* The hint about keys takes the title's place. */
+  .keys { grid-area: 1 / 1 / auto / -1; align-self: center; }
+  main:has(canvas:focus-visible) h1 { opacity: 0; }
+
+  .toolbar { column-gap: 0.25rem; }
+  .toolbar :is(button, .wild) { font-size: 0.875rem; }
   .toolbar .tool { padding-inline: 0.5rem; }
-  .tool svg, .zoom { display: none; }
+  .tool svg { display: none; }
+}
+
+/* The toolbar is squeezed to keep to one row, since these windows may be very low. */
+@media (640px <= width <= 840px) {
+  .toolbar button.icon { width: 2rem; min-width: 0; }
+  .ink { min-width: 3.75rem; padding-inline: 0; }
+  .ink svg { display: none; }
+}
+
+/* Fingers do the zooming. */
+@media (max-width: 760px) {
+  .zoom { display: none; }
+}
+
+/* The census goes under the hint, and the toolbar takes two rows. */
+@media (width < 640px) {
+  .heading { flex-direction: column; align-items: stretch; }
+  .census { width: auto; }
+
+  .toolbar { display: grid; grid-template-columns: auto auto 1fr auto auto; }
+  .toolbar [aria-label=Tool] { grid-column: span 3; }
+  .toolbar [aria-label=Pace], .wild, .ink { order: 1; }
+  .toolbar button.icon { min-width: 0; max-width: 10vw; }
+  .ink { grid-column: span 3; }
 }

@@ -4,7 +4,7 @@ import extra/gestures
 import widgets/dialog
 import widgets/toasts
 import widgets/tooltips
-import ./controls { Heading, Toolbar, ZoomButtons }
+import ./controls { Dock, Heading }
 import ./field_note { FieldNote }
 import ./stage
 import ./tools
@@ -29,8 +29,7 @@ view Page() {
     ></canvas>
     <Heading/>
     if stage.finding is some(finding) { <FieldNote finding={finding}/> }
-    <ZoomButtons/>
-    <Toolbar/>
+    <Dock/>
     <div class="sight" style.left="{tools.sight.x}px" style.top="{tools.sight.y}px"></div>
     if stage.has_gpu == false {
       <p class="no-gpu" role="alert">"This page needs a browser with WebGPU."</p>

@@ -11,7 +11,10 @@ pub view Heading() {
   <header class="heading">
     <hgroup>
       <h1>"Under the Bark"</h1>
-      <p class="hint">{words.tool_hint(tools.tool)}</p>
+      // Every hint takes up its room, so that choosing a tool doesn't move the sheet.
+      for k, tool in tools.all_tools key k {
+        <p class="hint" class.unchosen={tool != tools.tool}>{words.tool_hint(tool)}</p>
+      }
       <p class="hint keys" id="keys">{words.key_hint}</p>
     </hgroup>
     <Census/>
@@ -29,8 +32,15 @@ view Census() {
   </dl>
 }
 
-pub view Toolbar() {
-  <footer class="toolbar">
+pub view Dock() {
+  <footer class="dock">
+    <ZoomButtons/>
+    <Toolbar/>
+  </footer>
+}
+
+view Toolbar() {
+  <div class="toolbar">
     <div class="segmented" role="group" aria-label="Tool">
       <ToolButton tool={:beetle(:elm)} icon={icons.bug}/>
       <ToolButton tool={:beetle(:ash)} icon={icons.bug}/>
@@ -58,10 +68,10 @@ pub view Toolbar() {
     </button>
     <IconButton label="Save a print" icon={icons.download} on.click={printing.save_print()}/>
     <IconButton label="Fresh sheet" icon={icons.rotate_ccw} on.click={await ask_for_fresh_sheet()}/>
-  </footer>
+  </div>
 }
 
-pub view ZoomButtons() {
+view ZoomButtons() {
   <div class="zoom">
     <buttons.Buttons
       can_zoom_in={stage.lens.can_zoom_in()}

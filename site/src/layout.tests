@@ -1,7 +1,7 @@
 // Where the controls and the sheet lie, in windows of many sizes.
 import shading { Vec2, vec2 }
 import test_tabs { BoundingBox, BrowserTab, TestColor, css, open_blank_tab, wait }
-import ./picture/lens { Lens }
+import ./picture/lens { Bars, Lens }
 import ./rules/outline { sheet_size }
 import ./visit { Visit, is_ink, is_pale }
 
@@ -84,8 +84,10 @@ test "choosing a tool doesn't undo a zoom, and nor does the hint about keys" {
 }
 
 // Where the page would put the whole grid, of which the bark is the middle part.
-fn sheet_box(width: Int, height: Int) -> BoundingBox {
-  lens = Lens(vec2(F32(width), F32(height)))
+fn sheet_box(tab: BrowserTab, width: Int, height: Int) -> BoundingBox {
+  boxes = tab.bounding_boxes(css(".heading, .dock"))
+  bars = Bars { top: F32(boxes[0].height), bottom: F32(boxes[1].height) }
+  lens = Lens(vec2(F32(width), F32(height)), bars: bars)
   (a, b) = (lens.to_window(Vec2.zero()), lens.to_window(sheet_size))
   (corner, size) = (a.min(b) + 0.01, (a - b).abs() - 0.02)
   BoundingBox { x: F64(corner.x), y: F64(corner.y), width: F64(size.x), height: F64(size.y) }
@@ -121,9 +123,9 @@ test "in every window, the controls are in view, apart, and clear of a sheet tha
 
     for (width, height) in windows() {
       tab.resize(width, height)
-      sheet = sheet_box(width, height)
+      sheet = sheet_box(tab, width, height)
       expect places.get_or_insert((width, height), sheet) == sheet
-      expect sheet.width * sheet.height > F64(width * height) / 4.0
+      expect sheet.height > F64(height) * 0.6
       for box in control_boxes(tab) {
         expect not box.overlaps(sheet) and box.x >= 0.0 and box.x + box.width <= F64(width)
       }
@@ -133,4 +135,6 @@ test "in every window, the controls are in view, apart, and clear of a sheet tha
       expect_no_lone_button(tab)
     }
   }
+
+  expect places.get((1376, 912)) is some(box) and (box.x.round(), box.y.round()) == (8.0, 56.0)
 }

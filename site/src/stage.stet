@@ -8,7 +8,7 @@ import router
 import shading { Vec2, saturate, vec2 }
 import widgets/toasts
 import ./exhibit { Exhibit, Request }
-import ./picture/lens { Lens }
+import ./picture/lens { Bars, Lens }
 import ./picture/picture { Picture }
 import ./rules/findings { Finding, examine }
 import ./rules/larva { Stage }
@@ -53,7 +53,7 @@ fn report_magnifying() {
   if @lens.is_magnified() { ask(:magnify) }
 }
 
-pub fn zoom(growth: F64) { move_lens(@lens.window / 2, @lens.window / 2, F32(growth)) }
+pub fn zoom(growth: F64) { move_lens(@lens.middle(), @lens.middle(), F32(growth)) }
 
 pub fn ask(request: Request) {
   if @has_gpu == true { @requests.push(request) }
@@ -126,7 +126,13 @@ fn roll(seconds: F64) {
 fn fit_to(canvas: HTMLCanvasElement) {
   graphics.resize_to_display(canvas)
   size = vec2(F32(max(canvas.client_width, 1)), F32(max(canvas.client_height, 1)))
-  if size != @lens.window { @lens = Lens(size) }
+  bars = Bars { top: height_of(".heading"), bottom: height_of(".dock") }
+  if size != @lens.window or bars != @lens.bars { @lens = Lens(size, bars: bars) }
+}
+
+fn height_of(selector: Str) -> F32 {
+  bar = document.query_selector(selector) else panic("the page has no {selector}")
+  F32(bar.get_bounding_client_rect().height)
 }
 
 fn draw(canvas: HTMLCanvasElement, exhibit: Exhibit) {

@@ -6,6 +6,8 @@ import ./stage
 
 pub type Tool = beetle(Species) | knot | look
 
+pub const all_tools: List<Tool> = [:beetle(:elm), :beetle(:ash), :beetle(:spruce), :knot, :look]
+
 // A press does nothing until it turns out to be a tap, a drag or half of a pinch.
 type Gesture = idle | pressed(at: Vec2) | drawing | panning
 
@@ -17,10 +19,10 @@ pub var tool = Tool.beetle(:elm)
 var pointers = Pointers()
 var gesture = Gesture.idle
 
-// The sight is the pixel that the keyboard points at. It's measured from the window's middle, so
+// The sight is the pixel that the keyboard points at. It's measured from the lens's middle, so
 // that it stays in view when the window changes.
 var sight_offset = Vec2.zero()
-pub live sight = stage.lens.within_margins(stage.lens.window / 2 + @sight_offset)
+pub live sight = stage.lens.within_margins(stage.lens.middle() + @sight_offset)
 
 pub fn choose(chosen: Tool) {
   @tool = chosen
@@ -93,7 +95,7 @@ fn move_sight(step: Vec2, is_shift_held: Bool) {
 
   wanted = @sight + step
   reached = stage.lens.within_margins(wanted)
-  @sight_offset = reached - stage.lens.window / 2
+  @sight_offset = reached - stage.lens.middle()
   stage.move_lens(wanted, reached, 1)
 
   point = stage.lens.to_sheet(reached)

@@ -11,6 +11,25 @@ test "the whole sheet fits a wide window and a tall one" {
   expect lens.scale > 0.4
 }
 
+test "the whole sheet lies between the bars, and goes back there after any zoom" (
+  extra: (u8, u8),
+  heights: (u8, u8),
+  pinch: (u8, u8, u8),
+) {
+  window = vec2(F32(extra.0), F32(extra.1)) * 8 + 360
+  bars = Bars { top: F32(heights.0) / 2, bottom: F32(heights.1) / 2 }
+  var lens = Lens(window, bars: bars)
+  lens.follow(window / 2, vec2(F32(pinch.0), F32(pinch.1)), 1 + F32(pinch.2) / 32)
+  lens.follow(window / 2, window / 2, 0)
+  expect lens == Lens(window, bars: bars)
+
+  for corner in [Vec2.zero(), sheet_size] {
+    pixel = lens.to_window(corner)
+    expect 0 < pixel.x < window.x and bars.top - 0.01 < pixel.y < window.y - bars.bottom + 0.01
+    expect is_near(lens.to_sheet(pixel), corner) and is_near(lens.within_margins(pixel), pixel)
+  }
+}
+
 test "what's under a pinch stays under it" {
   var lens = Lens(each(vec2(1280, 800), vec2(390, 800)))
   held = lens.to_sheet(vec2(250, 300))
