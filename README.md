@@ -52,7 +52,8 @@ These proofs reach as far as the `Exhibit`. The frame loop that holds it, and th
 - That wild mothers do come, and when a full sheet is inked and replaced.
 - No control covers the unmagnified sheet or is alone on a row, at some 70 window sizes, with and without a touch screen.
 - No window mirrors or stretches the sheet. The keyboard can use every tool, and the browser asks before it leaves a visitor's sheet.
-- The picture, from the discs on. Each disc is stamped once, the stamps cut out just the eaten bits, two galleries' discs never touch, and thin walls show in the woodcut. Page tests run a twin of the world, and look for each kind of creature where the twin says it is. They also read the census and the field notes. Of a saved print, they check only its name, its width and that it isn't blank.
+- The picture, from the discs on. Each disc is stamped once, the stamps cut out just the eaten bits, two galleries' discs never touch, and thin walls show in the woodcut. Page tests run a twin of the world, and look for each kind of creature where the twin says it is. They also read the census and the field notes.
+- A saved print is the woodcut of the sheet on show, the right way round, even from a tall window or while magnified. A test decodes the saved file, and looks for bare tunnels, red chambers, and ink on thin walls and clear bark.
 
 No rule is left to a check at run time.
 

@@ -1,8 +1,7 @@
-import shading { Vec2, vec2 }
+import shading { vec2 }
 import test_tabs { becomes_true, open_tab }
 import ./picture/beetles
-import ./rules/sheet { Sheet }
-import ./visit { Visit, is_bark, is_dark, is_ink, is_pale, is_rusty }
+import ./visit { Visit, is_bark, is_dark, is_ink, is_pale, is_rusty, thin_walls }
 
 with test_tabs
 
@@ -65,24 +64,6 @@ test "a wild mother is seen flying in" {
   mother = beetles.all_in(visit.twin.world).last() else panic("there are no beetles")
   expect visit.twin.world.arrival is not none and mother.altitude > 10
   expect is_rusty(visit.color_at(mother.center - mother.facing * mother.size))
-}
-
-// The middles of forty walls that are three bits thick, which is the least that fills a pixel.
-fn thin_walls(bark: Sheet) -> List<Vec2> {
-  var walls = List<Vec2>()
-  for y in 0..sheet.height {
-    for x in 0..sheet.width {
-      if bark.at(x - 2, y) is :eaten(left)
-          and bark.at(x + 2, y) is :eaten(right)
-          and left != right
-          and [-1, 0, 1].all(across => bark.at(x + across, y) is :bark) {
-        walls.push(vec2(F32(x), F32(y)) + 0.5)
-      }
-    }
-  }
-
-  expect walls.size >= 40
-  List.filled_by(40, k => walls[k * walls.size / 40])
 }
 
 test "the roller turns the sheet into a woodcut, which can be saved and washed off" {

@@ -4,6 +4,7 @@ import shading { Vec2, vec2 }
 import test_tabs { BrowserTab, TestColor, css, open_blank_tab, wait }
 import ./exhibit { Exhibit }
 import ./rules/larva { Larva, Stage }
+import ./rules/sheet { Sheet }
 import ./rules/species { Species }
 
 // In a window of this size a bit of bark is one pixel, and the sheet's corner is at `sheet_corner`.
@@ -93,6 +94,24 @@ pub fn Visit.some_larvae(self, stage: Stage) -> List<Larva> {
   expect not found.is_empty()
   found.truncate(4)
   found
+}
+
+// The middles of forty walls that are three bits thick, which is the least that fills a pixel.
+pub fn thin_walls(bark: Sheet) -> List<Vec2> {
+  var walls = List<Vec2>()
+  for y in 0..sheet.height {
+    for x in 0..sheet.width {
+      if bark.at(x - 2, y) is :eaten(left)
+          and bark.at(x + 2, y) is :eaten(right)
+          and left != right
+          and [-1, 0, 1].all(across => bark.at(x + across, y) is :bark) {
+        walls.push(vec2(F32(x), F32(y)) + 0.5)
+      }
+    }
+  }
+
+  expect walls.size >= 40
+  List.filled_by(40, k => walls[k * walls.size / 40])
 }
 
 pub fn is_bark(color: TestColor) -> Bool {

@@ -1,0 +1,78 @@
+import shading { Vec2, vec2 }
+import test_tabs { TestColor, becomes_true, wait }
+import ./png { Image }
+import ./rules/disc { Disc }
+import ./rules/world { World }
+import ./visit { Visit, is_ink, is_pale, is_rusty, thin_walls }
+
+with test_tabs
+
+// A print has two pixels to a bit, and the sheet is in the middle of it.
+fn Image.at_bit(self, point: Vec2) -> TestColor {
+  pixel = point * 2 + vec2(140, 120)
+  @color_at(pixel.x.floor().to_int_clamped(0, 2999), pixel.y.floor().to_int_clamped(0, 1839))
+}
+
+// Specks of paper show wherever the ink is thin, so this goes by most of the 49 bits round a point.
+fn Image.is_mostly(self, point: Vec2, is_right: fn(TestColor) -> Bool) -> Bool {
+  patch = List.filled_by(49, k => @at_bit(point + vec2(F32(k % 7 - 3), F32(k / 7 - 3))))
+  patch.count(color => is_right(color)) > patch.size / 2
+}
+
+// Points all over the sheet that are well away from its edge, its knots and its galleries.
+fn clear_bark(world: World) -> List<Vec2> {
+  var points = List<Vec2>()
+  for y in 0..800 by 20 {
+    for x in 0..1360 by 20 {
+      point = vec2(F32(x), F32(y))
+      if not world.sheet.has_under(Disc(point, 6), bit => bit is not :bark) { points.push(point) }
+    }
+  }
+
+  points
+}
+
+fn expect_woodcut_of(world: World, print: Image) {
+  expect (print.width, print.height) == (3000, 1840)
+  for mother in world.mothers {
+    for point in mother.trail { expect is_pale(print.at_bit(point)) }
+  }
+
+  pupae = world.larvae.filter(larva => larva.stage is :pupa)
+  expect world.mothers.size >= 3 and not pupae.is_empty()
+  for pupa in pupae { expect print.is_mostly(pupa.head.center(), is_rusty) }
+
+  // A larva's tunnel is bare too, once it's too wide for the paper's tooth to close it.
+  bites = world.sheet.galleries
+    .filter(gallery => gallery.chamber is none)
+    .flat_map(gallery => gallery.bites.filter(bite => 2 < bite.radius() < 4))
+  expect bites.size > 1000
+  for bite in bites { expect is_pale(print.at_bit(bite.center())) }
+
+  for wall in thin_walls(world.sheet) { expect is_ink(print.at_bit(wall)) }
+  clear = clear_bark(world)
+  expect clear.size > 1500
+  for point in clear { expect print.is_mostly(point, is_ink) }
+  expect is_pale(print.at_bit(vec2(680, -20)))
+}
+
+test "a saved print is the woodcut of the sheet on show, however that's turned or magnified" {
+  set_time_limit(1200s)
+  var visit = Visit()
+  tab = copy visit.tab
+  visit.pass(3s)
+  visit.click("Pause")
+  for saved, is_tall_and_magnified in [false, true] {
+    if is_tall_and_magnified {
+      tab.resize(800, 1100, pixel_ratio: 0.25)
+      wait(250ms)
+      tab.click("Zoom in")
+      wait(250ms)
+      expect tab.is_enabled("Zoom out")
+    }
+
+    tab.click("Save a print")
+    expect becomes_true(5s, () => tab.downloads().size > saved)
+    expect_woodcut_of(visit.twin.world, Image(tab.downloads()[saved].body))
+  }
+}
