@@ -38,7 +38,7 @@ The owner has settled what the spec leaves open:
 - **A chamber comes only after a full meal.** No gallery has a chamber until its tunnel has eaten the required amount, and no larva becomes a pupa or a beetle without having eaten all that its species needs.
 - **The discs that the picture is drawn from are true to the grid.** A gallery's bites and chamber cover exactly the bits that it holds, and they're only ever added to. A knot is accepted just if it's all on uneaten bark, and none of it is ever eaten.
 - **A mother skips no part of her route.** As she bores, she takes its points in order, and is only done with one when she's beside it. That she heads for it, and that this means within five bits, is only tested.
-- **A short stroke isn't the end of a nursery.** After a tick, a mother who has bored all of a finished stroke has an egg, or has set out on her own shape. Time gives no new route to one who has laid, is blocked, is still being led or has set out already. That she then bores that shape and lays along it is only tested.
+- **A short stroke isn't the end of a nursery.** After a tick, a mother who has bored all of a finished stroke has an egg, is blocked or has set out on her own shape. Time never sends on one who has laid, is blocked or is still being led, and never lengthens the route of one who has set out already. That she then bores that shape and lays along it is only tested.
 - **A visitor's sheet stays.** Once a request for a tunnel or a knot has succeeded, only the request for a fresh sheet replaces that one. The same goes for a request to wash it or a report that it's magnified, and time never changes whether such a sheet is inked. Nor does time replace one that a visitor has inked or is studying. Which requests begin and end inking and studying is only tested, and so is that the page reports a magnified sheet.
 - **A visitor gets their turn.** Beginning a tunnel or adding a knot starts a wait that no request shortens. No wild mother sets out until it's over, or while they're switched off. That it lasts 45 seconds is only tested.
 
