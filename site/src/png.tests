@@ -1,7 +1,7 @@
 // Reads a PNG, so that a test can look at the very file that was saved. This copy of Stet has no
 // library for that. It takes only what a canvas writes: four bytes to a pixel, not interlaced.
-import cursor/low_bits { Reader }
 import test_tabs { TestColor }
+import cursor/low_bits { Reader }
 
 const pixel_size = 4
 
