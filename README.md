@@ -19,13 +19,22 @@ Wild mothers fly in by themselves, unless you switch them off, and none sets out
 
 The three species are loosely modeled on real ones, and their numbers were chosen by eye.
 
+## A sheet's story
+- **The timeline** runs from bare bark at 0:00 to the latest moment that the story has reached, with a mark for each tunnel or knot of yours. It lands on whole seconds or the end, by pointer, touch, the arrows, Home or End. Moving it pauses, and shows that moment with whatever you did at it. The tool, zoom and ink stay as they are, and a note on a gallery that hasn't begun yet closes.
+- **Play or Hurry** from the past tells the same story again, and carries on live at its end. Looking, zooming, inking and washing never alter what has happened.
+- **A change** is beginning a tunnel, adding a knot or flipping the Wild beetles switch. One that's made in the past drops everything later, and lets go of a stroke that was under way then. A refused one drops nothing.
+- **Undo** (Ctrl or ⌘ with Z) takes back your last change, a whole stroke at a time. It returns, paused, to the moment and the story that you had just before that change. **Redo** (the same with Shift, or with Y) returns to those that Undo left, until you make another change. Undo or the slider first lets go of a stroke that you're holding.
+- **Copy link** gives an address that holds the whole story, or shows it if the browser won't copy. It opens paused at this moment, unmagnified and uninked, with nothing to undo. A damaged link gives a message and an ordinary sheet.
+
+Time never inks or replaces a sheet once you've used its slider, Undo or Copy link, or opened it from a link. A fresh sheet begins a new story, and can't be undone. You're asked first once you've added a tunnel or a knot, even if you've since undone it or gone back before it.
+
 ## The rules
 The sheet is a grid of 1360 by 800 *bits* of bark. A *gallery* is all that one larva has eaten, or all that the mothers of one nursery have.
 
 The owner has settled what the spec leaves open:
 - A cornered larva's chamber may be no wider than its tunnel.
 - Where open ways tie for room, the straighter wins, and then left before right.
-- A sheet doesn't outlast a reload, for now.
+- A sheet doesn't outlast a reload, for now, unless you keep its link.
 
 **Proved**, for calls that return:
 - **Each bit is eaten at most once.** An eaten bit stays with its gallery through every tick and every request of a visitor's, until an empty sheet replaces the whole one. A bite or a chamber changes only the uneaten bark under it, and every gallery is credited with exactly as many bits as it holds.
