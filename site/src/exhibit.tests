@@ -1,4 +1,5 @@
 import shading { Vec2, vec2 }
+import ./rules/larva { Stage }
 import ./rules/mother { Mother }
 
 fn Exhibit.run(edit self, seconds: Int) {
@@ -154,4 +155,41 @@ test "a mother who's blocked before she has laid stays where she is" {
   exhibit.run(20)
   expect exhibit.arms().map(arm => arm.at.map(x => x.round())) == [vec2(1000, 56)]
   expect exhibit.eggs_laid() == 0
+}
+
+// Eggs, feeding, crowded out, in chambers and flown.
+fn Exhibit.census(self) -> List<Int> { Stage.all.map(stage => @world.count_at(stage)) }
+
+// The opening of the first sheet, with wild beetles off and an elm mother tapped in at 0:30.
+pub fn elm_story() -> Exhibit {
+  var exhibit = Exhibit.opening(1)
+  exhibit.carry_out(:welcome_wild(false))
+  exhibit.run(7)
+  exhibit.tap(:elm, vec2(1100, 450))
+  exhibit.run(50)
+  exhibit
+}
+
+fn Exhibit.tap(edit self, species: Species, at: Vec2) {
+  @carry_out(:start_tunnel(species, at))
+  @carry_out(:finish_tunnel)
+}
+
+test "the first sheet grows as it always has" {
+  expect elm_story().census() == [0, 0, 41, 0, 118]
+  var exhibit = Exhibit.opening(1)
+  exhibit.run(97)
+  expect exhibit.census() == [0, 15, 316, 22, 298]
+}
+
+test "no wild mother comes to a sheet that has inked itself, until it's washed" {
+  set_time_limit(120s)
+  var exhibit = Exhibit.opening(1)
+  exhibit.run(201)
+  exhibit.carry_out(:magnify)
+  exhibit.run(176)
+  expect exhibit.is_inked() and exhibit.census() == [0, 0, 463, 0, 387]
+  exhibit.carry_out(:ink(false))
+  exhibit.run(300)
+  expect exhibit.census() == [0, 0, 541, 0, 408]
 }
