@@ -8,13 +8,13 @@ with test_tabs
 test "the sheet has its knots and its crust, and lies on the forest floor" {
   set_time_limit(1200s)
   visit = Visit()
-  for knot in visit.twin.world.knots {
+  for knot in visit.twin.world().knots {
     expect visit.color_at(knot.center()).g < 100
     expect is_bark(visit.color_at(knot.center() + vec2(knot.radius() + 30, 0)))
   }
 
   var edge = vec2(680, 0)
-  while visit.twin.world.outline.inset(edge) < 0 { edge.y += 1 }
+  while visit.twin.world().outline.inset(edge) < 0 { edge.y += 1 }
   expect visit.color_at(edge + vec2(0, 4)).r > 135
   crust = visit.color_at(edge - vec2(0, 4))
   expect crust.g < crust.r < 135
@@ -36,7 +36,7 @@ test "a drawn nursery shows every stage of a beetle's life" {
 
   visit.pass(12s)
   for grub in visit.some_larvae(:feeding) {
-    bites = visit.twin.world.sheet.galleries[grub.gallery].bites
+    bites = visit.twin.world().sheet.galleries[grub.gallery].bites
     expect is_pale(visit.color_at(bites[bites.size - 4].center()))
     expect is_dark(visit.color_at(bites[bites.size - 20].center()))
   }
@@ -49,10 +49,10 @@ test "a drawn nursery shows every stage of a beetle's life" {
   }
 
   visit.pass(13s)
-  fliers = beetles.all_in(visit.twin.world)
+  fliers = beetles.all_in(visit.twin.world())
     .filter(beetle => 15 < beetle.altitude < 35 and not beetle.is_shadow)
   expect is_rusty(visit.color_at(fliers[0].center - fliers[0].facing * fliers[0].size))
-  gone = visit.twin.world.larvae.filter(larva => larva.stage is :flown and larva.rest == 0)
+  gone = visit.twin.world().larvae.filter(larva => larva.stage is :flown and larva.rest == 0)
   expect visit.color_at(gone[0].head.center()).r < 20
   expect is_rusty(visit.color_at(gone[0].head.center() + vec2(2.4, 3.2)))
 }
@@ -61,15 +61,15 @@ test "a wild mother is seen flying in" {
   set_time_limit(1200s)
   var visit = Visit()
   visit.pass(4s)
-  mother = beetles.all_in(visit.twin.world).last() else panic("there are no beetles")
-  expect visit.twin.world.arrival is not none and mother.altitude > 10
+  mother = beetles.all_in(visit.twin.world()).last() else panic("there are no beetles")
+  expect visit.twin.world().arrival is not none and mother.altitude > 10
   expect is_rusty(visit.color_at(mother.center - mother.facing * mother.size))
 }
 
 test "the roller turns the sheet into a woodcut, which can be saved and washed off" {
   set_time_limit(1200s)
   var visit = Visit()
-  (tunnel, left, right) = (visit.twin.world.mothers[0].trail[30], vec2(150, 300), vec2(1200, 400))
+  (tunnel, left, right) = (visit.twin.world().mothers[0].trail[30], vec2(150, 300), vec2(1200, 400))
 
   visit.click("Ink")
   visit.pass(1250ms)
@@ -79,9 +79,9 @@ test "the roller turns the sheet into a woodcut, which can be saved and washed o
   visit.pass(1500ms)
   expect is_ink(visit.color_at(right))
   expect is_pale(visit.color_at(tunnel)) and is_pale(visit.color_at(vec2(680, -20)))
-  pupae = visit.twin.world.larvae.filter(larva => larva.stage is :pupa)
+  pupae = visit.twin.world().larvae.filter(larva => larva.stage is :pupa)
   expect is_rusty(visit.color_at(pupae[0].head.center()))
-  for wall in thin_walls(visit.twin.world.sheet) { expect visit.color_at(wall).r < 170 }
+  for wall in thin_walls(visit.twin.world().sheet) { expect visit.color_at(wall).r < 170 }
 
   visit.click("Wash")
   visit.pass(3s)

@@ -9,7 +9,7 @@ with test_tabs
 fn Visit.census(self) -> List<Text> { @tab.texts(css(".census div")) }
 
 fn Visit.expect_true_census(self) {
-  counts = Stage.all.map(counted => @twin.world.larvae.count(larva => larva.stage == counted))
+  counts = Stage.all.map(counted => @twin.world().larvae.count(larva => larva.stage == counted))
   expect @census() == [
     "Eggs {counts[0]}",
     "Feeding {counts[1]}",
@@ -86,7 +86,7 @@ test "zooming and pinching magnify the galleries, and start no nursery" {
   set_time_limit(1200s)
   var visit = Visit()
   (tab, middle, canvas) = (copy visit.tab, vec2(680, 400), css("canvas"))
-  tunnel = visit.twin.world.mothers[0].trail[130]
+  tunnel = visit.twin.world().mothers[0].trail[130]
   visit.click("Zoom in")
   visit.look()
   expect is_dark(visit.color_at(middle + (tunnel - middle) * 2))
@@ -107,13 +107,13 @@ test "zooming and pinching magnify the galleries, and start no nursery" {
 test "pointing at a gallery marks it, shows its larva's senses and tells its story" {
   set_time_limit(1200s)
   var visit = Visit()
-  grub = copy visit.twin.world.larvae[0]
-  spot = visit.twin.world.sheet.galleries[grub.gallery].bites[80].center()
+  grub = copy visit.twin.world().larvae[0]
+  spot = visit.twin.world().sheet.galleries[grub.gallery].bites[80].center()
   visit.click("Look")
   visit.point_at(spot)
   visit.look()
 
-  world = copy visit.twin.world
+  world = copy visit.twin.world()
   percent = world.sheet.galleries[grub.gallery].eaten / 7
   expect visit.tab.texts(css(".field-note h2, .figures"))
     == ["Elm beetle gallery", "{percent}% of a full meal"]
@@ -137,7 +137,7 @@ test "a tap starts a spruce engraver's star, and the wheel zooms in on it" {
   visit.click("Spruce")
   visit.draw_tunnel(hall, hall, species: :spruce)
   visit.pass(2s)
-  arms = visit.twin.world.mothers.filter(mother => mother.species is :spruce)
+  arms = visit.twin.world().mothers.filter(mother => mother.species is :spruce)
   expect arms.size >= 3 and arms.all(arm => is_dark(visit.color_at(arm.trail[35])))
 
   // A test's wheel turns over the middle of the window, and this much magnifies by 1.35.

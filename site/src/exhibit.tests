@@ -1,6 +1,7 @@
 import shading { Vec2, vec2 }
 import ./rules/larva { Stage }
 import ./rules/mother { Mother }
+import ./story/scene { Refusal }
 
 fn Exhibit.run(edit self, seconds: Int) {
   for _ in 0..seconds * 60 { @step() }
@@ -8,13 +9,13 @@ fn Exhibit.run(edit self, seconds: Int) {
 
 test "the page opens on nurseries that are half grown" {
   exhibit = Exhibit.opening(each(1..8))
-  expect exhibit.world.count_at(:feeding) >= 25 and not exhibit.is_touched
+  expect exhibit.world().count_at(:feeding) >= 25 and not exhibit.is_touched
 }
 
 test "a sheet opens whatever number its address has" {
   // The first wild mother lands at tick 152, which is added to the number to shape her tunnel.
   exhibit = Exhibit.opening(each(Int.max_value() - 152, Int.max_value(), Int.min_value(), -1))
-  expect exhibit.world.count_at(:feeding) >= 25
+  expect exhibit.world().count_at(:feeding) >= 25
 }
 
 test "wild mothers keep coming, unless they're turned away" {
@@ -24,19 +25,19 @@ test "wild mothers keep coming, unless they're turned away" {
   welcoming.run(50)
   closed.run(100)
   for species in Species.all {
-    expect welcoming.world.mothers.any(it => it.species == species)
+    expect welcoming.world().mothers.any(it => it.species == species)
   }
 
-  expect closed.world.mothers.is_empty()
+  expect closed.world().mothers.is_empty()
 }
 
 test "wild mothers leave the sheet to a visitor who's drawing" {
   var exhibit = Exhibit(1)
   exhibit.carry_out(:start_tunnel(:elm, vec2(600, 400)))
   exhibit.run(40)
-  expect exhibit.world.mothers.size == 1
+  expect exhibit.world().mothers.size == 1
   exhibit.run(10)
-  expect exhibit.world.mothers.size > 1
+  expect exhibit.world().mothers.size > 1
 }
 
 test "a visitor keeps their 45 seconds when they let the wild mothers back in" {
@@ -46,9 +47,9 @@ test "a visitor keeps their 45 seconds when they let the wild mothers back in" {
   exhibit.run(20)
   exhibit.carry_out(:welcome_wild(true))
   exhibit.run(25)
-  expect exhibit.world.mothers.size == 1 and exhibit.world.arrival is none
+  expect exhibit.world().mothers.size == 1 and exhibit.world().arrival is none
   exhibit.run(1)
-  expect exhibit.world.arrival is not none
+  expect exhibit.world().arrival is not none
 }
 
 test "a refused request leaves the sheet untouched" {
@@ -61,21 +62,21 @@ test "a refused request leaves the sheet untouched" {
 test "left alone, a full sheet is inked and then replaced" {
   set_time_limit(120s)
   var exhibit = Exhibit(1)
-  while not exhibit.is_inked() and exhibit.world.ticks < 60 * 600 { exhibit.step() }
-  expect exhibit.is_inked() and exhibit.world.is_still() and exhibit.world.seed == 1
+  while not exhibit.is_inked() and exhibit.world().ticks < 60 * 600 { exhibit.step() }
+  expect exhibit.is_inked() and exhibit.world().is_still() and exhibit.world().seed == 1
   exhibit.run(14)
-  expect not exhibit.is_inked() and exhibit.world.seed == 2
+  expect not exhibit.is_inked() and exhibit.world().seed == 2
 }
 
 test "a sheet that a visitor has drawn on, inked or is studying is never replaced" {
   set_time_limit(120s)
   var exhibit = Exhibit.opening(1)
-  (at, study) = (vec2(1100, 400), Request.study(exhibit.world.mothers[0].at))
+  (at, study) = (vec2(1100, 400), Request.study(exhibit.world().mothers[0].at))
   exhibit.carry_out(
     each(Request.start_tunnel(:elm, at), Request.add_knot(at), Request.ink(true), study)
   )
   exhibit.run(620)
-  expect exhibit.world.seed == 1
+  expect exhibit.world().seed == 1
 }
 
 test "a sheet that's washed after it has inked itself stays, bare, until it's put aside" {
@@ -85,13 +86,13 @@ test "a sheet that's washed after it has inked itself stays, bare, until it's pu
   expect exhibit.is_inked()
   exhibit.carry_out(:ink(false))
   exhibit.run(300)
-  expect exhibit.world.seed == 1 and not exhibit.is_inked() and not exhibit.is_touched
+  expect exhibit.world().seed == 1 and not exhibit.is_inked() and not exhibit.is_touched
 
   exhibit.carry_out(:fresh_sheet)
-  while not exhibit.is_inked() and exhibit.world.ticks < 60 * 600 { exhibit.step() }
-  expect exhibit.is_inked() and exhibit.world.seed == 2
+  while not exhibit.is_inked() and exhibit.world().ticks < 60 * 600 { exhibit.step() }
+  expect exhibit.is_inked() and exhibit.world().seed == 2
   exhibit.run(14)
-  expect exhibit.world.seed == 3
+  expect exhibit.world().seed == 3
 }
 
 // Begins a stroke on the first sheet, with wild beetles off, and doesn't let go.
@@ -105,13 +106,13 @@ fn holding_stroke(species: Species, from: Vec2, to: Vec2) -> Exhibit {
 
 // The mothers of the newest nursery, of whom there's one for each arm.
 fn Exhibit.arms(self) -> List<Mother> {
-  newest = @world.mothers.last() else panic("there's no nursery")
-  @world.mothers.filter(mother => mother.gallery == newest.gallery)
+  newest = @world().mothers.last() else panic("there's no nursery")
+  @world().mothers.filter(mother => mother.gallery == newest.gallery)
 }
 
 fn Exhibit.eggs_laid(self) -> Int {
   gallery = @arms()[0].gallery
-  @world.larvae.count(larva => larva.nursery == gallery)
+  @world().larvae.count(larva => larva.nursery == gallery)
 }
 
 test "after a stroke that's too short for eggs, a mother goes on to her own shape once it's let go" {
@@ -158,7 +159,7 @@ test "a mother who's blocked before she has laid stays where she is" {
 }
 
 // Eggs, feeding, crowded out, in chambers and flown.
-fn Exhibit.census(self) -> List<Int> { Stage.all.map(stage => @world.count_at(stage)) }
+fn Exhibit.census(self) -> List<Int> { Stage.all.map(stage => @world().count_at(stage)) }
 
 // The opening of the first sheet, with wild beetles off and an elm mother tapped in at 0:30.
 pub fn elm_story() -> Exhibit {

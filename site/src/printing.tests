@@ -73,6 +73,6 @@ test "a saved print is the woodcut of the sheet on show, however that's turned o
 
     tab.click("Save a print")
     expect becomes_true(5s, () => tab.downloads().size > saved)
-    expect_woodcut_of(visit.twin.world, Image(tab.downloads()[saved].body))
+    expect_woodcut_of(visit.twin.world(), Image(tab.downloads()[saved].body))
   }
 }

@@ -111,11 +111,11 @@ fn carry_out_requests(edit exhibit: Exhibit) {
 }
 
 fn publish(exhibit: Exhibit) {
-  @census = Map.of(Stage.all, stage => (stage, exhibit.world.count_at(stage)))
-  @finding = if exhibit.studied is some(id) { examine(exhibit.world, id) } else { none }
+  @census = Map.of(Stage.all, stage => (stage, exhibit.world().count_at(stage)))
+  @finding = if exhibit.studied is some(id) { examine(exhibit.world(), id) } else { none }
   @is_touched = exhibit.is_touched
   @is_inked = exhibit.is_inked()
-  @welcomes_wild = exhibit.welcomes_wild
+  @welcomes_wild = exhibit.scene.welcomes_wild
 }
 
 fn roll(seconds: F64) {
@@ -136,8 +136,8 @@ fn height_of(selector: Str) -> F32 {
 }
 
 fn draw(canvas: HTMLCanvasElement, exhibit: Exhibit) {
-  if @picture is none { @picture = Picture(exhibit.world) }
+  if @picture is none { @picture = Picture(exhibit.world()) }
   if edit @picture is some(picture) {
-    picture.draw(canvas, exhibit.world, exhibit.studied, @lens, @rolled)
+    picture.draw(canvas, exhibit.world(), exhibit.studied, @lens, @rolled)
   }
 }

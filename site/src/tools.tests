@@ -50,7 +50,7 @@ test "each tool does by the keyboard what it does by a tap" {
         visit.twin.carry_out(:start_tunnel(species, vec2(680, 304)))
         visit.twin.carry_out(:finish_tunnel)
         visit.pass(2s)
-        arms = visit.twin.world.mothers.filter(mother => mother.species == species)
+        arms = visit.twin.world().mothers.filter(mother => mother.species == species)
         expect arms.size >= 3 and arms.all(arm => is_dark(visit.color_at(arm.trail[35])))
       }
       :look => {
@@ -65,7 +65,7 @@ test "each tool does by the keyboard what it does by a tap" {
 test "the keyboard zooms in on its sight, and pushes the sheet along at the window's edge" {
   set_time_limit(1200s)
   var visit = Visit()
-  (aimed, tunnel) = (vec2(680, 480), visit.twin.world.mothers[0].trail[130])
+  (aimed, tunnel) = (vec2(680, 480), visit.twin.world().mothers[0].trail[130])
   visit.press("tab")
   visit.press("down", times: 10)
   visit.press("+")

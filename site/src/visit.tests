@@ -88,9 +88,9 @@ pub fn Visit.pixel(self, pixel: Vec2) -> TestColor {
 
 // The newest nursery's first few larvae that are at a stage. There has to be at least one.
 pub fn Visit.some_larvae(self, stage: Stage) -> List<Larva> {
-  mother = @twin.world.mothers.last() else panic("there's no nursery")
+  mother = @twin.world().mothers.last() else panic("there's no nursery")
   var found =
-    @twin.world.larvae.filter(larva => larva.stage == stage and larva.gallery > mother.gallery)
+    @twin.world().larvae.filter(larva => larva.stage == stage and larva.gallery > mother.gallery)
   expect not found.is_empty()
   found.truncate(4)
   found

@@ -1,7 +1,7 @@
 // What the ranger says.
-import ./exhibit { Refusal }
 import ./rules/larva { Stage }
 import ./rules/species { Species }
+import ./story/scene { Refusal }
 import ./tools { Tool }
 
 pub table tool_name(tool: Tool) -> Str {

@@ -82,8 +82,10 @@ pub fn World.add_knot(edit self, knot: Disc) -> Bool {
 
 // Lands a mother at the start of a drawn tunnel, or returns false if there's no room for her.
 pub fn World.start_tunnel(edit self, species: Species, at: Vec2) -> Bool {
-  @finish_tunnel()
+  claim result or identical(self, old self)
+
   mother = land(edit @sheet, species, at) else return false
+  @finish_tunnel()
   @guided = @mothers.size
   @mothers.push(mother)
   true
