@@ -4,7 +4,9 @@ import ./rules/findings { gallery_near }
 import ./rules/sheet { GalleryId, carries_on }
 import ./rules/species { Species }
 import ./rules/world { World }
+import ./story/reel { Reel }
 import ./story/scene { Act, Outset, Scene, Wait, ticks_per_second, visitors_turn }
+import ./story/story { Story }
 
 pub type Request =
   | start_tunnel(species: Species, at: Vec2)
@@ -16,6 +18,7 @@ pub type Request =
   | magnify
   | study(at: Vec2)
   | stop_studying
+  | wind_to(tick: Size)
   | fresh_sheet
 
 const head_start = 23 * ticks_per_second
@@ -23,25 +26,28 @@ const head_start = 23 * ticks_per_second
 // A finale is a print that the exhibit makes by itself, before it goes on to the next sheet.
 type Inking = bare | print | finale
 
-// `is_touched` says whether the visitor has added anything to this sheet, and `is_kept` whether
-// they've washed or magnified it.
+// `is_touched` says whether the visitor has ever added anything to this sheet, and `is_kept`
+// whether they've washed it, magnified it or used its story. `is_holding` says whether their hand
+// is on a stroke, which it isn't on one that's being replayed.
 pub type Exhibit {
-  pub readonly scene: Scene,
+  pub readonly reel: Reel,
   pub readonly is_touched: Bool = false,
   pub readonly studied: GalleryId? = none,
   is_kept: Bool = false,
+  is_holding: Bool = false,
   inking: Inking = :bare,
 }
-  // An eaten bit stays with its gallery for as long as its sheet is on show. The picture knows a
-  // new sheet by its seed.
+  // An eaten bit stays with its gallery until the reel is spliced or the sheet is replaced. The
+  // picture knows those by the count of splices and by the seed.
   claim every method {
-    if @world().seed == old @world().seed {
-      carries_on(old @world().sheet, @world().sheet)
-    } else {
+    if @world().seed != old @world().seed {
       @world().sheet.galleries.is_empty()
+    } else {
+      @reel.splices > old @reel.splices
+        or (@reel.splices == old @reel.splices and carries_on(old @world().sheet, @world().sheet))
     }
   }
-  // It's never forgotten that a visitor has added to this sheet, or has washed or magnified it.
+  // It's never forgotten that a visitor has added to this sheet, or has kept it.
   claim every method {
     if @world().seed == old @world().seed and old @is_touched { @is_touched }
   }
@@ -49,7 +55,7 @@ pub type Exhibit {
     if @world().seed == old @world().seed and old @is_kept { @is_kept }
   }
 
-pub fn Exhibit.new(seed: Int) -> Exhibit { Exhibit { scene: Scene(Outset { seed }) } }
+pub fn Exhibit.new(seed: Int) -> Exhibit { Exhibit { reel: Reel(Story(Outset { seed })) } }
 
 // A sheet whose first nurseries are under way, so that there's something to see at once.
 pub fn Exhibit.opening(seed: Int) -> Exhibit {
@@ -58,22 +64,26 @@ pub fn Exhibit.opening(seed: Int) -> Exhibit {
   exhibit
 }
 
-pub fn Exhibit.world(self) -> read World { @scene.world }
+pub fn Exhibit.scene(self) -> read Scene { @reel.scene() }
+pub fn Exhibit.world(self) -> read World { @reel.scene().world }
 pub fn Exhibit.is_inked(self) -> Bool { @inking is not :bare }
 
 pub fn Exhibit.carry_out(edit self, request: Request) {
   claim (@world().seed != old @world().seed) == (request is :fresh_sheet)
 
-  // Adding to the sheet begins a visitor's turn, and no request cuts it short or sends a mother.
+  // Adding to the sheet begins a visitor's turn, and no request cuts it short or sends a mother,
+  // except by showing another moment.
   claim if succeeds and request is :start_tunnel(_, _) | :add_knot(_) {
-    @is_touched and @scene.wait == visitors_turn
+    @is_touched and @scene().wait == visitors_turn
   }
 
-  claim @scene.wait >= old @scene.wait
-  claim if old @world().arrival is none { @world().arrival is none }
+  claim if request is not :wind_to(_) {
+    @scene().wait >= old @scene().wait
+      and (old @world().arrival is not none or @world().arrival is none)
+  }
 
-  // Washing or magnifying keeps this sheet and no other, and doesn't count as adding to it.
-  claim if request is :ink(false) | :magnify {
+  // Washing, magnifying or winding keeps this sheet and no other, and isn't adding to it.
+  claim if request is :ink(false) | :magnify | :wind_to(_) {
     succeeds and @is_kept and @is_touched == old @is_touched
   } else {
     @is_kept == (old @is_kept and request is not :fresh_sheet)
@@ -84,44 +94,81 @@ pub fn Exhibit.carry_out(edit self, request: Request) {
 
   match request {
     :start_tunnel(species, at) => @add(:start_tunnel(species, at))
-    :extend_tunnel(to) => @scene.apply(:extend_tunnel(to))
-    :finish_tunnel => @scene.apply(:finish_tunnel)
+    :extend_tunnel(to) => if @is_holding { @record(:extend_tunnel(to)) }
+    :finish_tunnel => @let_go()
     :add_knot(at) => @add(:add_knot(at))
-    :welcome_wild(are_welcome) => @scene.apply(:welcome_wild(are_welcome))
+    :welcome_wild(are_welcome) => if are_welcome != @scene().welcomes_wild {
+      @change(:welcome_wild(are_welcome))
+    }
     :ink(true) => @inking = :print
     :ink(false) => (@inking, @is_kept) = (:bare, true)
     :magnify => @is_kept = true
     :study(at) => if gallery_near(@world().sheet, at) is some(id) { @studied = id }
     :stop_studying => @studied = none
+    :wind_to(tick) => @wind_to(tick)
     :fresh_sheet => @peel_next_sheet(visitors_turn)
   }
 }
 
 fn Exhibit.peel_next_sheet(edit self, wait: Wait) {
-  outset = Outset { seed: @world().seed +% 1, welcomes_wild: @scene.welcomes_wild, wait }
-  self = Exhibit { scene: Scene(outset) }
+  outset = Outset { seed: @world().seed +% 1, welcomes_wild: @scene().welcomes_wild, wait }
+  self = Exhibit { reel: Reel(Story(outset)) }
 }
 
 fn Exhibit.add(edit self, act: Act) {
-  @scene.apply(act)
+  @change(act)
   @is_touched = true
 }
 
+fn Exhibit.change(edit self, act: Act) {
+  @reel.record(act)
+  if act is :start_tunnel(_, _) { @is_holding = true }
+  @end_unheld_stroke()
+}
+
+fn Exhibit.let_go(edit self) {
+  if not @is_holding { return }
+  @is_holding = false
+  @end_unheld_stroke()
+}
+
+// At the story's end, a mother doesn't wait for more of a stroke that nobody is holding.
+fn Exhibit.end_unheld_stroke(edit self) {
+  if @world().guided is not none and not @is_holding { @record(:finish_tunnel) }
+}
+
+fn Exhibit.record(edit self, act: Act) {
+  @reel.record(act) catch _ { panic("only a tunnel or a knot is ever refused") }
+}
+
+fn Exhibit.wind_to(edit self, tick: Size) {
+  @let_go()
+  first_bite = @studied.map(id => copy @world().sheet.galleries[id].bites[0])
+  @reel.wind_to(min(tick, @reel.story.end))
+  @studied = @world().sheet.galleries.find_where(gallery => gallery.bites.first() == first_bite)
+  @is_kept = true
+}
+
 pub fn Exhibit.step(edit self) {
-  // Time never inks, washes or replaces a sheet that a visitor has added to, washed, magnified or
-  // inked, or is studying. It doesn't undo any of those either, so that goes for every later tick.
+  // Time never inks, washes or replaces a sheet that a visitor has added to, kept or inked, or is
+  // studying. It doesn't undo any of those either, so that goes for every later tick.
   claim if old (@is_touched or @is_kept or @inking is :print or @studied is not none) {
     @world().seed == old @world().seed and @inking == old @inking and @studied == old @studied
   }
 
   // No wild mother sets out while they're switched off, or until the wait has run down.
-  claim if old (@scene.wait > 0 or not @scene.welcomes_wild) {
-    @scene.wait >= old @scene.wait - 1
+  claim if old (@scene().wait > 0 or not @scene().welcomes_wild) {
+    @scene().wait >= old @scene().wait - 1
       and (old @world().arrival is not none or @world().arrival is none)
   }
 
-  if @scene.is_closed and @inking is not :finale { @close(false) }
-  is_full = @scene.step()
+  if @reel.is_at_end() { @carry_on_live() } else { _ = @reel.step() }
+}
+
+// Washing off a finale lets wild mothers back in, but only from the story's end.
+fn Exhibit.carry_on_live(edit self) {
+  if @scene().is_closed and @inking is not :finale { @record(:close(false)) }
+  is_full = @reel.step()
   if is_full and @world().is_still() and not @is_touched and not @is_kept and @studied is none {
     @wind_up()
   }
@@ -132,13 +179,9 @@ fn Exhibit.wind_up(edit self) {
   match @inking {
     :bare => {
       @inking = :finale
-      @close(true)
+      @record(:close(true))
     }
     :finale => @peel_next_sheet(0)
     :print => {}
   }
-}
-
-fn Exhibit.close(edit self, is_closed: Bool) {
-  @scene.apply(:close(is_closed)) catch _ { panic("only a tunnel or a knot is ever refused") }
 }

@@ -1,7 +1,9 @@
 import shading { Vec2, vec2 }
+import ./rules/findings { Finding, examine }
 import ./rules/larva { Stage }
 import ./rules/mother { Mother }
 import ./story/scene { Refusal }
+import ./story/story { Deed }
 
 fn Exhibit.run(edit self, seconds: Int) {
   for _ in 0..seconds * 60 { @step() }
@@ -193,4 +195,169 @@ test "no wild mother comes to a sheet that has inked itself, until it's washed" 
   exhibit.carry_out(:ink(false))
   exhibit.run(300)
   expect exhibit.census() == [0, 0, 541, 0, 408]
+}
+
+fn Exhibit.go_to(edit self, seconds: Size) { @carry_out(:wind_to(seconds * 60)) }
+
+// The moment on show and the story's end, in seconds.
+fn Exhibit.clock(self) -> (F64, F64) { (F64(@reel.now()) / 60.0, F64(@reel.story.end) / 60.0) }
+
+fn Exhibit.marks(self) -> List<Int> { @reel.story.marks().map(mark => mark.tick / 60) }
+
+fn Exhibit.study(edit self, at: Vec2) -> Finding? {
+  @carry_out(:study(at))
+  examine(@world(), try @studied)
+}
+
+test "the elm story can be wound to any moment, and told again" {
+  var exhibit = elm_story()
+  (first_time, spot) = (copy exhibit.scene(), vec2(1040, 510))
+  expect exhibit.study(vec2(1100, 450)) == Finding.nursery(:elm, 35, 25)
+
+  exhibit.go_to(50)
+  expect exhibit.census() == [0, 27, 39, 0, 93] and exhibit.studied is not none
+  expect exhibit.world().sheet.under(spot) is :eaten(_)
+  exhibit.go_to(30)
+  expect exhibit.studied is not none
+  exhibit.go_to(10)
+  expect exhibit.census() == [9, 44, 2, 0, 0] and exhibit.studied is none
+  exhibit.go_to(35)
+  expect exhibit.census() == [14, 21, 31, 93, 0] and exhibit.world().sheet.under(spot) is :bark
+
+  exhibit.go_to(0)
+  expect exhibit.world() == World(1) and exhibit.world().knots.size == 4
+  expect exhibit.scene().welcomes_wild and exhibit.marks() == [30]
+  exhibit.run(80)
+  expect exhibit.scene() == first_time and exhibit.clock() == (80.0, 80.0)
+  exhibit.run(1)
+  expect exhibit.clock() == (81.0, 81.0)
+}
+
+// The elm story, with a knot added at 0:35 and played on to 1:20.
+fn knotted_story() -> Exhibit {
+  var exhibit = elm_story()
+  exhibit.go_to(50)
+  expect exhibit.carry_out(:add_knot(vec2(1040, 510))) fails Refusal.no_room_for_knot
+  expect exhibit.clock() == (50.0, 80.0)
+  exhibit.go_to(35)
+  exhibit.carry_out(:add_knot(vec2(1040, 510)))
+  expect exhibit.clock() == (35.0, 35.0)
+  exhibit.run(45)
+  exhibit
+}
+
+test "a knot in the past drops all that was later, unless it's refused" {
+  var exhibit = knotted_story()
+  expect exhibit.census() == [0, 0, 49, 0, 110] and exhibit.marks() == [30, 35]
+  expect exhibit.study(vec2(1100, 450)) is some(:nursery(:elm, _, 17))
+}
+
+test "wild mothers give a visitor their turn in the past too, and can be turned away there" {
+  var exhibit = Exhibit.opening(1)
+  exhibit.run(97)
+  exhibit.go_to(30)
+  exhibit.tap(:elm, vec2(1100, 450))
+  for _ in 0..45 * 60 {
+    was_flying = exhibit.world().arrival is not none
+    exhibit.step()
+    expect was_flying or exhibit.world().arrival is none
+  }
+
+  exhibit.run(5)
+  expect exhibit.census() == [21, 0, 129, 0, 150]
+
+  exhibit.go_to(0)
+  exhibit.carry_out(:welcome_wild(false))
+  exhibit.run(60)
+  expect exhibit.world().sheet.galleries.is_empty() and exhibit.clock() == (60.0, 60.0)
+}
+
+// An elm mother is led steadily from (1100, 450) at 0:30 to (1000, 450) at 0:40.
+pub fn drawn_story() -> Exhibit {
+  var exhibit = Exhibit.opening(1)
+  exhibit.carry_out(:welcome_wild(false))
+  exhibit.run(7)
+  exhibit.carry_out(:start_tunnel(:elm, vec2(1100, 450)))
+  for tick in 1..=600 {
+    exhibit.step()
+    exhibit.carry_out(:extend_tunnel(vec2(1100 - F32(tick) / 6, 450)))
+  }
+
+  exhibit.carry_out(:finish_tunnel)
+  exhibit.run(40)
+  exhibit
+}
+
+test "a stroke is replayed at its own pace, and a change in the middle of it lets it go" {
+  var exhibit = drawn_story()
+  first_time = copy exhibit.scene()
+  expect exhibit.arms()[0].at == vec2(1004, 450)
+  exhibit.go_to(25)
+  exhibit.run(55)
+  expect exhibit.scene() == first_time
+
+  exhibit.go_to(35)
+  exhibit.carry_out(each(Request.add_knot(vec2(200, 200)), Request.welcome_wild(true)))
+  expect exhibit.world().guided is none
+  exhibit.run(10)
+  expect (exhibit.arms()[0].at - vec2(1050, 450)).length() <= 5
+}
+
+test "a drag that's refused doesn't lead a mother who's being replayed, or let her go" {
+  var exhibit = drawn_story()
+  exhibit.go_to(35)
+  before = copy exhibit.reel
+  expect exhibit.carry_out(:start_tunnel(:ash, vec2(1100, 450))) fails Refusal.no_room_for_mother
+  exhibit.carry_out(:extend_tunnel(vec2(1100, 600)))
+  exhibit.carry_out(:finish_tunnel)
+  expect exhibit.reel == before
+}
+
+test "winding lets go of a stroke that's held, and the rest of that drag does nothing" {
+  var exhibit = holding_stroke(:elm, vec2(1100, 450), vec2(1000, 450))
+  exhibit.run(2)
+  exhibit.go_to(24)
+  exhibit.carry_out(:extend_tunnel(vec2(1100, 600)))
+  exhibit.carry_out(:finish_tunnel)
+  expect exhibit.clock() == (24.0, 25.0)
+  expect exhibit.reel.story.deeds.last() == Deed { tick: 25 * 60, act: :finish_tunnel }
+}
+
+test "a stroke goes on being held while the switch is flipped" {
+  var exhibit = holding_stroke(:elm, vec2(1100, 450), vec2(1050, 450))
+  exhibit.carry_out(:welcome_wild(true))
+  exhibit.carry_out(:extend_tunnel(vec2(1000, 450)))
+  exhibit.run(10)
+  expect exhibit.arms()[0].at == vec2(1004, 450)
+}
+
+test "neither a finale's ink nor washing it off alters what has happened" {
+  set_time_limit(120s)
+  var exhibit = Exhibit.opening(1)
+  exhibit.run(201)
+  exhibit.carry_out(:magnify)
+  exhibit.run(176)
+  first_time = copy exhibit.scene()
+
+  exhibit.go_to(each(180, 60))
+  expect exhibit.is_inked()
+  is_washed = each(true, false)
+  if is_washed { exhibit.carry_out(:ink(false)) }
+  while not exhibit.reel.is_at_end() { exhibit.step() }
+  expect exhibit.scene() == first_time and exhibit.census() == [0, 0, 463, 0, 387]
+
+  exhibit.run(300)
+  expect exhibit.census() == if is_washed { [0, 0, 541, 0, 408] } else { [0, 0, 463, 0, 387] }
+}
+
+test "a fresh sheet's story begins as that sheet did" {
+  var exhibit = Exhibit.opening(1)
+  exhibit.carry_out(:welcome_wild(each(true, false)))
+  exhibit.carry_out(:fresh_sheet)
+  expect exhibit.clock() == (0.0, 0.0)
+  exhibit.run(60)
+  first_time = copy exhibit.scene()
+  exhibit.go_to(0)
+  exhibit.go_to(60)
+  expect exhibit.scene() == first_time
 }

@@ -115,7 +115,7 @@ fn publish(exhibit: Exhibit) {
   @finding = if exhibit.studied is some(id) { examine(exhibit.world(), id) } else { none }
   @is_touched = exhibit.is_touched
   @is_inked = exhibit.is_inked()
-  @welcomes_wild = exhibit.scene.welcomes_wild
+  @welcomes_wild = exhibit.scene().welcomes_wild
 }
 
 fn roll(seconds: F64) {
