@@ -1,20 +1,31 @@
 // A story, and the one moment of it that's on show. A sheet can't be run backward, so an earlier
-// moment is reached by telling the story again.
-import ./scene { Act, Scene }
+// moment is reached by telling the story again, from a still that was kept along the way.
+import ./scene { Act, Scene, ticks_per_second }
 import ./story { Deed, Story }
+
+// Stills are about this much effort apart, which takes a browser a few hundredths of a second. Each
+// holds a whole sheet, so a long story's are thinned out.
+const still_spacing = 12_000
+const most_stills = 20
 
 // A scene, and how many of the story's deeds have been done in it.
 data Still { scene: Scene, done: Size = 0 }
 
 // `splices` counts the times that the scene on show has been swapped for another, which needn't
-// carry on from it.
-pub type Reel { pub readonly story: Story, shown: Still, pub readonly splices: Int = 0 }
+// carry on from it. `stills` are in order, and each was taken before the deeds of its own tick.
+pub type Reel {
+  pub readonly story: Story,
+  shown: Still,
+  stills: List<Still>,
+  pub readonly splices: Int = 0,
+}
 
 // Shows a story's first moment.
 pub fn Reel.new(story: Story) -> Reel {
   var shown = Still { scene: Scene(story.outset) }
+  stills = [copy shown]
   shown.do_deeds(story)
-  Reel { story, shown }
+  Reel { story, shown, stills }
 }
 
 pub fn Reel.scene(self) -> read Scene { @shown.scene }
@@ -23,12 +34,35 @@ pub fn Reel.is_at_end(self) -> Bool { @now() == @story.end }
 
 fn Still.now(self) -> Size { @scene.world.ticks }
 
+// Roughly how much work it took to get here. A bite takes about as long as three idle ticks.
+fn Still.effort(self) -> Int {
+  @now() + 3 * @scene.world.sheet.galleries.sum(gallery => gallery.bites.size)
+}
+
 // Goes on by a tick, which lengthens the story if it's at its end. Returns what Scene.step does.
 pub fn Reel.step(edit self) -> Bool {
   is_full = @shown.scene.step()
-  @story.reach(@now())
+  @story.reach(@shown.now())
+  if @shown.now() % ticks_per_second == 0 { keep_if_due(edit @stills, @shown) }
   @shown.do_deeds(@story)
   is_full
+}
+
+fn keep_if_due(edit stills: List<Still>, still: Still) {
+  at = latest_by(stills, still.now())
+  if still.effort() - stills[at].effort() < still_spacing { return }
+  stills.insert(at + 1, still)
+  if stills.size <= most_stills { return }
+
+  // The one that goes is the one that leaves the smallest gap.
+  gaps = List.filled_by(stills.size - 2, k => (stills[k + 2].effort() - stills[k].effort(), k + 1))
+  (_, least_missed) = gaps.min() else panic("there are several stills")
+  _ = stills.remove(least_missed)
+}
+
+// The position of the latest still that isn't after this tick.
+fn latest_by(stills: [Still], tick: Size) -> Size {
+  stills.find_last_where(still => still.now() <= tick) else panic("the first still is always kept")
 }
 
 // Only a forged link can have a deed that's refused, and that does nothing.
@@ -42,15 +76,18 @@ fn Still.do_deeds(edit self, story: Story) {
 // Does something at this moment, which becomes the story's end, unless it's refused.
 pub fn Reel.record(edit self, act: Act) {
   @shown.scene.apply(act)
-  @story.end_with(Deed { tick: @now(), act })
+  now = @shown.now()
+  @story.end_with(Deed { tick: now, act })
   @shown.done += 1
+  @stills.retain(still => still.now() <= now)
 }
 
 pub fn Reel.wind_to(edit self, tick: Size) {
   require tick <= @story.end
 
-  if tick < @now() {
-    @shown = Still { scene: Scene(@story.outset) }
+  at = latest_by(@stills, tick)
+  if tick < @now() or @now() < @stills[at].now() {
+    @shown = copy @stills[at]
     @shown.do_deeds(@story)
     @splices += 1
   }
