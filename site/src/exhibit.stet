@@ -1,12 +1,13 @@
 // The sheet that's on show, and what a visitor can ask of it.
 import shading { Vec2 }
+import ./rules/disc { Disc }
 import ./rules/findings { gallery_near }
 import ./rules/sheet { GalleryId, carries_on }
 import ./rules/species { Species }
 import ./rules/world { World }
 import ./story/reel { Reel }
 import ./story/scene { Act, Outset, Scene, Wait, ticks_per_second, visitors_turn }
-import ./story/story { Story }
+import ./story/story { Place, Story }
 
 pub type Request =
   | start_tunnel(species: Species, at: Vec2)
@@ -19,6 +20,8 @@ pub type Request =
   | study(at: Vec2)
   | stop_studying
   | wind_to(tick: Size)
+  | undo
+  | redo
   | fresh_sheet
 
 const head_start = 23 * ticks_per_second
@@ -26,9 +29,13 @@ const head_start = 23 * ticks_per_second
 // A finale is a print that the exhibit makes by itself, before it goes on to the next sheet.
 type Inking = bare | print | finale
 
+// A change that's been taken back: where Undo went, and where it came from.
+data Undone { before: Place, left: Place }
+
 // `is_touched` says whether the visitor has ever added anything to this sheet, and `is_kept`
 // whether they've washed it, magnified it or used its story. `is_holding` says whether their hand
-// is on a stroke, which it isn't on one that's being replayed.
+// is on a stroke, which it isn't on one that's being replayed. `undoable` has the place just before
+// each of their changes.
 pub type Exhibit {
   pub readonly reel: Reel,
   pub readonly is_touched: Bool = false,
@@ -36,6 +43,8 @@ pub type Exhibit {
   is_kept: Bool = false,
   is_holding: Bool = false,
   inking: Inking = :bare,
+  undoable: List<Place> = [],
+  redoable: List<Undone> = [],
 }
   // An eaten bit stays with its gallery until the reel is spliced or the sheet is replaced. The
   // picture knows those by the count of splices and by the seed.
@@ -67,6 +76,8 @@ pub fn Exhibit.opening(seed: Int) -> Exhibit {
 pub fn Exhibit.scene(self) -> read Scene { @reel.scene() }
 pub fn Exhibit.world(self) -> read World { @reel.scene().world }
 pub fn Exhibit.is_inked(self) -> Bool { @inking is not :bare }
+pub fn Exhibit.can_undo(self) -> Bool { not @undoable.is_empty() }
+pub fn Exhibit.can_redo(self) -> Bool { not @redoable.is_empty() }
 
 pub fn Exhibit.carry_out(edit self, request: Request) {
   claim (@world().seed != old @world().seed) == (request is :fresh_sheet)
@@ -77,13 +88,13 @@ pub fn Exhibit.carry_out(edit self, request: Request) {
     @is_touched and @scene().wait == visitors_turn
   }
 
-  claim if request is not :wind_to(_) {
+  claim if request is not :wind_to(_) | :undo | :redo {
     @scene().wait >= old @scene().wait
       and (old @world().arrival is not none or @world().arrival is none)
   }
 
-  // Washing, magnifying or winding keeps this sheet and no other, and isn't adding to it.
-  claim if request is :ink(false) | :magnify | :wind_to(_) {
+  // Washing, magnifying or using its story keeps this sheet and no other, and isn't adding to it.
+  claim if request is :ink(false) | :magnify | :wind_to(_) | :undo | :redo {
     succeeds and @is_kept and @is_touched == old @is_touched
   } else {
     @is_kept == (old @is_kept and request is not :fresh_sheet)
@@ -106,6 +117,8 @@ pub fn Exhibit.carry_out(edit self, request: Request) {
     :study(at) => if gallery_near(@world().sheet, at) is some(id) { @studied = id }
     :stop_studying => @studied = none
     :wind_to(tick) => @wind_to(tick)
+    :undo => @undo()
+    :redo => @redo()
     :fresh_sheet => @peel_next_sheet(visitors_turn)
   }
 }
@@ -121,7 +134,10 @@ fn Exhibit.add(edit self, act: Act) {
 }
 
 fn Exhibit.change(edit self, act: Act) {
+  before = @reel.place()
   @reel.record(act)
+  @undoable.push(before)
+  @redoable.clear()
   if act is :start_tunnel(_, _) { @is_holding = true }
   @end_unheld_stroke()
 }
@@ -143,10 +159,38 @@ fn Exhibit.record(edit self, act: Act) {
 
 fn Exhibit.wind_to(edit self, tick: Size) {
   @let_go()
-  first_bite = @studied.map(id => copy @world().sheet.galleries[id].bites[0])
+  noted = @noted_bite()
   @reel.wind_to(min(tick, @reel.story.end))
-  @studied = @world().sheet.galleries.find_where(gallery => gallery.bites.first() == first_bite)
+  @find_note(noted)
   @is_kept = true
+}
+
+fn Exhibit.undo(edit self) {
+  @let_go()
+  @is_kept = true
+  before = @undoable.pop() else return
+  @redoable.push(Undone { before, left: @reel.place() })
+  @return_to(before)
+}
+
+fn Exhibit.redo(edit self) {
+  @is_kept = true
+  undone = @redoable.pop() else return
+  @undoable.push(undone.before)
+  @return_to(undone.left)
+}
+
+fn Exhibit.return_to(edit self, place: Place) {
+  noted = @noted_bite()
+  @reel.return_to(place)
+  @find_note(noted)
+}
+
+// The note's gallery is known by its first bite, since another story may give its id to another.
+fn Exhibit.noted_bite(self) -> Disc? { copy @world().sheet.galleries[try @studied].bites[0] }
+
+fn Exhibit.find_note(edit self, first_bite: Disc?) {
+  @studied = @world().sheet.galleries.find_where(gallery => gallery.bites[0] == first_bite)
 }
 
 pub fn Exhibit.step(edit self) {
@@ -169,6 +213,7 @@ pub fn Exhibit.step(edit self) {
 fn Exhibit.carry_on_live(edit self) {
   if @scene().is_closed and @inking is not :finale { @record(:close(false)) }
   is_full = @reel.step()
+  @end_unheld_stroke()
   if is_full and @world().is_still() and not @is_touched and not @is_kept and @studied is none {
     @wind_up()
   }

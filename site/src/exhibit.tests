@@ -361,3 +361,77 @@ test "a fresh sheet's story begins as that sheet did" {
   exhibit.go_to(60)
   expect exhibit.scene() == first_time
 }
+
+test "Undo brings back the future that a change dropped, and Redo what Undo left" {
+  var exhibit = knotted_story()
+  knotted = copy exhibit.scene()
+  exhibit.carry_out(:undo)
+  expect exhibit.clock() == (35.0, 80.0) and exhibit.world().knots.size == 4
+  exhibit.go_to(80)
+  expect exhibit.scene() == elm_story().scene()
+  exhibit.carry_out(:redo)
+  expect exhibit.clock() == (80.0, 80.0) and exhibit.scene() == knotted and not exhibit.can_redo()
+
+  exhibit.carry_out(:undo)
+  expect exhibit.clock() == (35.0, 80.0)
+  exhibit.carry_out(:undo)
+  expect exhibit.clock() == (30.0, 30.0) and exhibit.marks().is_empty()
+  exhibit.run(50)
+  expect exhibit.census() == [0, 0, 31, 0, 93] and exhibit.is_touched
+
+  expect exhibit.can_undo() and exhibit.can_redo()
+  exhibit.carry_out(:fresh_sheet)
+  expect not exhibit.can_undo() and not exhibit.can_redo()
+}
+
+test "Undo brings back the wild mothers whom a tunnel kept away" {
+  var exhibit = Exhibit.opening(1)
+  exhibit.run(97)
+  exhibit.go_to(30)
+  exhibit.tap(:elm, vec2(1100, 450))
+  exhibit.run(50)
+  exhibit.carry_out(:undo)
+  expect exhibit.clock() == (30.0, 120.0)
+  exhibit.go_to(60)
+  expect exhibit.census() == [12, 89, 105, 0, 145]
+}
+
+test "Undo takes a whole stroke at a time" {
+  var exhibit = drawn_story()
+  exhibit.go_to(35)
+  exhibit.carry_out(:add_knot(vec2(200, 200)))
+  exhibit.run(10)
+  exhibit.carry_out(:undo)
+  exhibit.go_to(80)
+  expect exhibit.arms()[0].at == vec2(1004, 450)
+  exhibit.carry_out(:undo)
+  expect exhibit.clock() == (30.0, 30.0) and exhibit.world().sheet.under(vec2(1100, 450)) is :bark
+}
+
+test "a mother isn't left waiting when Undo returns to the middle of her stroke" {
+  var exhibit = holding_stroke(:elm, vec2(1100, 450), vec2(1110, 450))
+  exhibit.carry_out(:welcome_wild(true))
+  exhibit.carry_out(:undo)
+  exhibit.run(20)
+  expect exhibit.eggs_laid() >= 30
+}
+
+test "Redo doesn't move a note to another story's gallery" {
+  var exhibit = Exhibit(1)
+  exhibit.tap(:elm, vec2(1100, 450))
+  exhibit.run(5)
+  exhibit.carry_out(:undo)
+  exhibit.run(5)
+  expect exhibit.study(exhibit.world().mothers[0].trail[0]) is not none and exhibit.studied == 0
+  exhibit.carry_out(:redo)
+  expect exhibit.studied is none
+}
+
+test "time never inks a sheet whose story has been used" {
+  set_time_limit(120s)
+  var exhibit = Exhibit.opening(1)
+  exhibit.carry_out(:welcome_wild(false))
+  exhibit.carry_out(each(Request.wind_to(60), Request.undo))
+  exhibit.run(300)
+  expect exhibit.world().seed == 1 and not exhibit.is_inked() and not exhibit.is_touched
+}

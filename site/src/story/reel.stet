@@ -1,7 +1,7 @@
 // A story, and the one moment of it that's on show. A sheet can't be run backward, so an earlier
 // moment is reached by telling the story again, from a still that was kept along the way.
 import ./scene { Act, Scene, ticks_per_second }
-import ./story { Deed, Story }
+import ./story { Deed, Place, Story }
 
 // Stills are about this much effort apart, which takes a browser a few hundredths of a second. Each
 // holds a whole sheet, so a long story's are thinned out.
@@ -31,6 +31,7 @@ pub fn Reel.new(story: Story) -> Reel {
 pub fn Reel.scene(self) -> read Scene { @shown.scene }
 pub fn Reel.now(self) -> Size { @shown.now() }
 pub fn Reel.is_at_end(self) -> Bool { @now() == @story.end }
+pub fn Reel.place(self) -> Place { Place { story: @story, tick: @now() } }
 
 fn Still.now(self) -> Size { @scene.world.ticks }
 
@@ -86,11 +87,31 @@ pub fn Reel.wind_to(edit self, tick: Size) {
   require tick <= @story.end
 
   at = latest_by(@stills, tick)
-  if tick < @now() or @now() < @stills[at].now() {
-    @shown = copy @stills[at]
-    @shown.do_deeds(@story)
-    @splices += 1
-  }
+  if tick < @now() or @now() < @stills[at].now() { @splice_in(copy @story, at) }
+  @run_to(tick)
+}
 
+// Goes to a moment of another story of the same sheet, and keeps the stills that the two share.
+pub fn Reel.return_to(edit self, place: Place) {
+  require place.story.outset == @story.outset
+
+  shared = @story.shared_with(place.story)
+  @stills.retain(still => still.done <= shared and still.is_within(place.story))
+  @splice_in(place.story, latest_by(@stills, place.tick))
+  @run_to(place.tick)
+}
+
+// Whether a story gets as far as this still, with no deed before then that the still has missed.
+fn Still.is_within(self, story: Story) -> Bool {
+  @now() <= (story.deeds.get(@done)?.tick else story.end)
+}
+
+fn Reel.splice_in(edit self, take story: Story, at: Size) {
+  (@story, @shown) = (story, copy @stills[at])
+  @shown.do_deeds(@story)
+  @splices += 1
+}
+
+fn Reel.run_to(edit self, tick: Size) {
   while @now() < tick { _ = @step() }
 }

@@ -60,3 +60,18 @@ test "stills are close together in a five-minute story, and few in an hour's" {
   for _ in 0..55 * 3600 { _ = reel.step() }
   expect reel.stills.size == 20 and reel.longest_replay() < 50_000
 }
+
+test "going to another story keeps just the stills that the two share" {
+  set_time_limit(240s)
+  var reel = knotted_reel()
+  (first, cut) = (reel.place(), reel.stills[2].now() + each(-1, 0))
+  reel.wind_to(cut)
+  reel.record(:welcome_wild(false))
+  for _ in 0..3600 { _ = reel.step() }
+  second = reel.place()
+
+  for place in [Place { ..first, tick: cut + 3600 }, second, first] {
+    reel.return_to(place)
+    expect reel.scene() == told_from_the_start(place.story, place.tick) and reel.place() == place
+  }
+}

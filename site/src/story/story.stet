@@ -30,3 +30,15 @@ pub fn Story.end_with(edit self, deed: Deed) {
 pub fn Story.marks(self) -> List<Deed> {
   @deeds.filter(deed => deed.act is :start_tunnel(_, _) | :add_knot(_))
 }
+
+// How many deeds two stories begin with in common.
+pub fn Story.shared_with(self, other: Story) -> Size {
+  for k, deed in @deeds {
+    if other.deeds.get(k) != deed { return k }
+  }
+
+  @deeds.size
+}
+
+// A story, and one moment of it.
+pub data Place { story: Story, tick: Size } where tick <= story.end
