@@ -73,6 +73,13 @@ pub fn Exhibit.opening(seed: Int) -> Exhibit {
   exhibit
 }
 
+// The first moment of a story that was told elsewhere.
+pub fn Exhibit.telling(story: Story) -> Exhibit {
+  claim result.is_kept and not result.is_touched and not result.is_inked() and not result.can_undo()
+
+  Exhibit { reel: Reel(story), is_kept: true }
+}
+
 pub fn Exhibit.scene(self) -> read Scene { @reel.scene() }
 pub fn Exhibit.world(self) -> read World { @reel.scene().world }
 pub fn Exhibit.is_inked(self) -> Bool { @inking is not :bare }
