@@ -52,19 +52,22 @@ main:not(:has(canvas:focus-visible)) :is(.sight, .keys) { visibility: hidden; }
 .census dt { font-size: 0.75rem; opacity: 0.9; color: inherit; }
 .census dd { margin: 0; font: 1.4rem/1.3 var(--font-heading); font-variant-numeric: lining-nums tabular-nums; }
 
-/* The toolbar is in the middle, unless it has to make way for the zoom buttons. */
+/* The toolbar is in the middle, unless it has to make way for the zoom buttons. The timeline is
+   above it, and as wide. */
 .dock {
   position: fixed;
   inset: auto 0 0;
   display: grid;
   grid-template-columns: 1fr auto 1fr;
   align-items: center;
+  align-content: end;
+  row-gap: 2px;
+  min-height: 96px;
   padding: 0 0.5rem 0.5rem;
   pointer-events: none;
 }
 
-.toolbar {
-  grid-area: 1 / 2;
+.toolbar, .timeline {
   display: flex;
   align-items: center;
   gap: 0.35rem 0.6rem;
@@ -76,6 +79,19 @@ main:not(:has(canvas:focus-visible)) :is(.sight, .keys) { visibility: hidden; }
   pointer-events: auto;
 }
 
+.toolbar { grid-area: 2 / 2; }
+.timeline { grid-area: 1 / 2; contain: inline-size; column-gap: 0.25rem; padding-block: 0; }
+
+/* The thumb's middle stops half a thumb short of each end, and so do the marks. */
+.track { --thumb: 16px; position: relative; flex: 1; min-width: 0; margin-inline: 0.35rem; }
+.track input { display: block; width: 100%; height: 2rem; margin: 0; touch-action: none; }
+.track input::-webkit-slider-thumb { box-sizing: border-box; width: var(--thumb); }
+.track input::-moz-range-thumb { box-sizing: border-box; width: var(--thumb); }
+.marks { position: absolute; inset: calc(50% - 11px) calc(var(--thumb) / 2); pointer-events: none; }
+.marks span { position: absolute; width: 2px; height: 100%; translate: -50%; background: #35d6c8; }
+
+.clock { flex: none; min-width: 12.5ch; margin: 0; text-align: center; white-space: nowrap; font-variant-numeric: tabular-nums; }
+
 /* If a wide font leaves too little room, the switch's label wraps, within the row's height. */
 .toolbar > :not(.wild) { flex: none; }
 .toolbar .wild { line-height: 1.1; }
@@ -83,7 +99,7 @@ main:not(:has(canvas:focus-visible)) :is(.sight, .keys) { visibility: hidden; }
 
 .field-note {
   position: fixed;
-  inset: auto auto 6.5rem 0.75rem;
+  inset: auto auto 9.5rem 0.75rem;
   width: min(17rem, 100vw - 1.5rem);
   padding: 0.7rem 0.9rem;
   border-radius: 0.3rem;
@@ -98,12 +114,12 @@ main:not(:has(canvas:focus-visible)) :is(.sight, .keys) { visibility: hidden; }
 .field-note progress { width: 100%; margin-top: 0.5rem; }
 .figures { font-weight: 600; font-variant-numeric: tabular-nums; }
 
-.zoom { grid-area: 1 / 3; justify-self: end; padding-left: 0.5rem; }
+.zoom { grid-area: 2 / 3; justify-self: end; padding-left: 0.5rem; }
 .zoom > * { position: static; pointer-events: auto; }
 
 .ink { min-width: 5.5rem; }
 
-.toasts { --toasts-inset: auto 1rem 6.5rem auto; }
+.toasts { --toasts-inset: auto 1rem 9.5rem auto; }
 
 .no-gpu { position: fixed; inset: 45% 1rem auto; text-align: center; }
 
@@ -111,6 +127,7 @@ main:not(:has(canvas:focus-visible)) :is(.sight, .keys) { visibility: hidden; }
 @media (pointer: coarse) {
   .dock { padding-bottom: 0.25rem; }
   .toolbar { padding-block: 3px; }
+  .track input { height: 44px; }
 }
 
 @media (max-width: 960px), (pointer: coarse) and (max-width: 1120px) {

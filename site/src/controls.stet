@@ -4,6 +4,7 @@ import extra/zoomable/buttons
 import widgets/dialog
 import ./printing
 import ./stage { Pace }
+import ./timeline { Timeline }
 import ./tools { Tool }
 import ./words
 
@@ -34,6 +35,7 @@ view Census() {
 
 pub view Dock() {
   <footer class="dock">
+    <Timeline/>
     <ZoomButtons/>
     <Toolbar/>
   </footer>

@@ -143,7 +143,7 @@ test "a tap starts a spruce engraver's star, and the wheel zooms in on it" {
   // A test's wheel turns over the middle of the window, and this much magnifies by 1.35.
   visit.tab.scroll_by(css("canvas"), 0.0, -600.0)
   visit.look()
-  middle = vec2(680, 400)
+  middle = vec2(680, 420)
   expect arms.all(arm => is_dark(visit.color_at(middle + (arm.trail[35] - middle) * 1.35)))
 }
 

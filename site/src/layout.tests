@@ -7,11 +7,12 @@ import ./visit { Visit, is_ink, is_pale }
 
 with test_tabs
 
+const timeline_height = 48.0
 const tool_names: List<Text> = ["Elm", "Ash", "Spruce", "Knot", "Look"]
 
 // This leaves out whatever isn't shown, as the zoom buttons aren't on a phone.
 fn control_boxes(tab: BrowserTab) -> List<BoundingBox> {
-  tab.bounding_boxes(css(".heading h1, .hint, .census, .toolbar, .zoom button"))
+  tab.bounding_boxes(css(".heading h1, .hint, .census, .timeline, .toolbar, .zoom button"))
 }
 
 fn expect_no_lone_button(tab: BrowserTab) {
@@ -96,7 +97,7 @@ fn sheet_box(tab: BrowserTab, width: Int, height: Int) -> BoundingBox {
 // Each width is tried in the lowest window that's allowed, where the sheet is most hemmed in. The
 // styles change at multiples of 40 pixels, so the widths are on each side of those.
 fn windows() -> List<(Int, Int)> {
-  var sizes: List<(Int, Int)> = [(1376, 912), (768, 1024), (2560, 1440)]
+  var sizes: List<(Int, Int)> = [(1376, 912), (1376, 952), (1376, 960), (768, 1024), (2560, 1440)]
   for step in 360..=1280 by 40 {
     for width in [step, step + 1, step + 39] {
       sizes.push((width, if width < 640 { 640 } else { 360 }))
@@ -109,7 +110,8 @@ fn windows() -> List<(Int, Int)> {
 test "in every window, the controls are in view, apart, and clear of a sheet that keeps still" {
   set_time_limit(1200s)
   tab = open_blank_tab()
-  if each(false, true) { tab.add_touch_screen() }
+  has_touch = each(false, true)
+  if has_touch { tab.add_touch_screen() }
   tab.visit("/")
 
   var places = Map<(Int, Int), BoundingBox>()
@@ -125,16 +127,17 @@ test "in every window, the controls are in view, apart, and clear of a sheet tha
       tab.resize(width, height)
       sheet = sheet_box(tab, width, height)
       expect places.get_or_insert((width, height), sheet) == sheet
-      expect sheet.height > F64(height) * 0.6
+      expect sheet.height > F64(height) * 0.6 - timeline_height
       for box in control_boxes(tab) {
         expect not box.overlaps(sheet) and box.x >= 0.0 and box.x + box.width <= F64(width)
       }
 
-      parts = tab.bounding_boxes(css(".toolbar button, .wild, .zoom button, hgroup, .census"))
+      parts = tab.bounding_boxes(css(".dock button, .wild, .track, .clock, hgroup, .census"))
       for k, part in parts { expect not parts[..k].any(other => other.overlaps(part)) }
       expect_no_lone_button(tab)
     }
   }
 
-  expect places.get((1376, 912)) is some(box) and (box.x.round(), box.y.round()) == (8.0, 56.0)
+  full_size = (1376, if has_touch { 960 } else { 952 })
+  expect places.get(full_size) is some(box) and (box.x.round(), box.y.round()) == (8.0, 56.0)
 }

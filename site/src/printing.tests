@@ -3,7 +3,7 @@ import test_tabs { TestColor, becomes_true, wait }
 import ./png { Image }
 import ./rules/disc { Disc }
 import ./rules/world { World }
-import ./visit { Visit, is_ink, is_pale, is_rusty, thin_walls }
+import ./visit { Visit, elm_visit, is_ink, is_pale, is_rusty, thin_walls }
 
 with test_tabs
 
@@ -54,6 +54,20 @@ fn expect_woodcut_of(world: World, print: Image) {
   expect clear.size > 1500
   for point in clear { expect print.is_mostly(point, is_ink) }
   expect is_pale(print.at_bit(vec2(680, -20)))
+}
+
+test "a saved print has nothing that's later than the moment on show" {
+  set_time_limit(1200s)
+  var visit = elm_visit()
+  for saved, (seconds, is_eaten) in [(50, true), (35, false)] {
+    // The print is asked for before the sheet has caught up with the slider.
+    visit.tab.resize(1376, 952, pixel_ratio: 0.25)
+    visit.tab.type("Timeline", "{seconds}")
+    visit.click("Save a print")
+    expect becomes_true(5s, () => visit.tab.downloads().size > saved)
+    color = Image(visit.tab.downloads()[saved].body).at_bit(vec2(1040.5, 510.5))
+    expect if is_eaten { not is_ink(color) } else { is_ink(color) }
+  }
 }
 
 test "a saved print is the woodcut of the sheet on show, however that's turned or magnified" {

@@ -12,12 +12,16 @@ import ./picture/lens { Bars, Lens }
 import ./picture/picture { Picture }
 import ./rules/findings { Finding, examine }
 import ./rules/larva { Stage }
+import ./story/story { Deed }
 import ./words
 
 const tick_seconds = 1.0 / 60.0
 
 // A hidden tab gets no frames, and the world doesn't rush to make up for them.
 const longest_frame_seconds = 0.25
+
+// A long jump is spread over several frames, so that the slider keeps up with a finger.
+const winding_per_frame = 30ms
 
 const rolling_seconds = 2.5
 
@@ -35,8 +39,12 @@ pub var finding: Finding? = none
 pub var is_touched = false
 pub var is_inked = false
 pub var welcomes_wild = true
+pub var now: Size = 0
+pub var end: Size = 0
+pub var marks: List<Deed> = []
 
 var requests: List<Request> = []
+pub live is_winding = @requests.last() is some(:wind_to(_))
 pub var picture: Picture? = none
 
 // How far the roller has got across the sheet, from 0 to 1.
@@ -49,14 +57,23 @@ pub fn move_lens(from: Vec2, to: Vec2, growth: F32) {
   report_magnifying()
 }
 
+// Winding keeps a sheet anyway.
 fn report_magnifying() {
-  if @lens.is_magnified() { ask(:magnify) }
+  if @lens.is_magnified() and not @is_winding { ask(:magnify) }
 }
 
 pub fn zoom(growth: F64) { move_lens(@lens.middle(), @lens.middle(), F32(growth)) }
 
 pub fn ask(request: Request) {
   if @has_gpu == true { @requests.push(request) }
+}
+
+// The slider moves at once, and the sheet skips any moment that it hasn't caught up with.
+pub fn wind_to(tick: Int) {
+  if @has_gpu != true { return }
+  if @is_winding { _ = @requests.pop() }
+  (@now, @pace) = (min(tick, @end), :paused)
+  ask(:wind_to(@now))
 }
 
 // A browser may take its GPU away, as after a long sleep, and then have none for a while.
@@ -84,14 +101,16 @@ pub fn play(canvas: HTMLCanvasElement) {
   var exhibit = Exhibit.opening(router.query("sheet")?.to_int() else Random.below(1_000_000))
   var last_frame = await Window.next_frame(), unspent = tick_seconds / 2.0
   loop {
-    now = await Window.next_frame()
-    seconds = min((now - last_frame) / 1000.0, longest_frame_seconds)
-    last_frame = now
+    frame = await Window.next_frame()
+    seconds = min((frame - last_frame) / 1000.0, longest_frame_seconds)
+    last_frame = frame
     if @has_gpu != true { continue }
 
     fit_to(canvas)
     report_magnifying()  // This comes after any request for a fresh sheet, so it keeps that too.
     carry_out_requests(edit exhibit)
+    if not @requests.is_empty() { continue }
+
     unspent += seconds * @pace.speed
     while unspent >= tick_seconds {
       exhibit.step()
@@ -104,10 +123,28 @@ pub fn play(canvas: HTMLCanvasElement) {
   }
 }
 
+// If a jump takes too long, it and the requests after it are left for the next frame.
 fn carry_out_requests(edit exhibit: Exhibit) {
-  for request in replace(edit @requests, []) {
-    exhibit.carry_out(request) catch refusal { toasts.show(words.refusal(refusal)) }
+  began = Clock.monotonic()
+  while not @requests.is_empty() {
+    if next_hop(exhibit) is some(tick) {
+      if Clock.monotonic() - began > winding_per_frame { return }
+      carry_out(edit exhibit, :wind_to(tick))
+    } else {
+      carry_out(edit exhibit, @requests.remove(0))
+    }
   }
+}
+
+// Where to stop on the way, if the first request is for a long jump.
+fn next_hop(exhibit: Exhibit) -> Size? {
+  :wind_to(tick) = @requests[0] else return none
+  hop = exhibit.reel.hop_toward(tick)
+  if hop < min(tick, exhibit.reel.story.end) { hop } else { none }
+}
+
+fn carry_out(edit exhibit: Exhibit, request: Request) {
+  exhibit.carry_out(request) catch refusal { toasts.show(words.refusal(refusal)) }
 }
 
 fn publish(exhibit: Exhibit) {
@@ -116,6 +153,7 @@ fn publish(exhibit: Exhibit) {
   @is_touched = exhibit.is_touched
   @is_inked = exhibit.is_inked()
   @welcomes_wild = exhibit.scene().welcomes_wild
+  (@now, @end, @marks) = (exhibit.reel.now(), exhibit.reel.story.end, exhibit.reel.story.marks())
 }
 
 fn roll(seconds: F64) {
@@ -136,8 +174,8 @@ fn height_of(selector: Str) -> F32 {
 }
 
 fn draw(canvas: HTMLCanvasElement, exhibit: Exhibit) {
-  if @picture is none { @picture = Picture(exhibit.world()) }
+  if @picture is none { @picture = Picture(exhibit.reel) }
   if edit @picture is some(picture) {
-    picture.draw(canvas, exhibit.world(), exhibit.studied, @lens, @rolled)
+    picture.draw(canvas, exhibit.reel, exhibit.studied, @lens, @rolled)
   }
 }

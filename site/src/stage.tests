@@ -8,7 +8,7 @@ fn open_in_a_hurry() -> BrowserTab {
   tab = open_blank_tab()
   tab.add_gpu()
   tab.set_gpu_drawing(false)
-  tab.resize(1376, 912, pixel_ratio: 0.25)
+  tab.resize(1376, 952, pixel_ratio: 0.25)
   tab.set_frame_rate(4)
   tab.visit("/?sheet=1")
   wait(250ms)

@@ -9,7 +9,7 @@ import ./rules/species { Species }
 
 // In a window of this size a bit of bark is one pixel, and the sheet's corner is at `sheet_corner`.
 const window_width = 1376
-const window_height = 912
+const window_height = 952
 pub const sheet_corner = vec2(8, 56)
 
 // A GPU that's drawn in software is slow, so these tests have only four frames a second.
@@ -26,6 +26,19 @@ pub fn Visit.new() -> Visit {
 
   var visit = Visit { tab, twin: Exhibit.opening(1) }
   visit.look()
+  visit
+}
+
+// The elm story, as far as 0:50.
+pub fn elm_visit() -> Visit {
+  var visit = Visit()
+  visit.click("Wild beetles")
+  visit.twin.carry_out(:welcome_wild(false))
+  visit.pass(750ms)
+  visit.click("Hurry")
+  visit.pass(1500ms, speed: 4)
+  visit.draw_tunnel(vec2(1100, 450), vec2(1100, 450))
+  visit.pass(5s, speed: 4)
   visit
 }
 
@@ -71,6 +84,14 @@ pub fn Visit.drag(self, from: Vec2, to: Vec2) {
 pub fn Visit.press(self, key: Str, times: Int = 1) {
   @coarsen()
   for _ in 0..times { @tab.press(key) }
+}
+
+// Moves the slider, which pauses, and draws what it shows.
+pub fn Visit.go_to(edit self, seconds: Size) {
+  @coarsen()
+  @tab.type("Timeline", "{seconds}")
+  @twin.carry_out(:wind_to(seconds * 60))
+  @look(speed: 0)
 }
 
 pub fn Visit.draw_tunnel(edit self, from: Vec2, to: Vec2, species: Species = :elm) {

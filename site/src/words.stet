@@ -1,7 +1,8 @@
 // What the ranger says.
 import ./rules/larva { Stage }
 import ./rules/species { Species }
-import ./story/scene { Refusal }
+import ./story/scene { Refusal, ticks_per_second }
+import ./story/story { Deed }
 import ./tools { Tool }
 
 pub table tool_name(tool: Tool) -> Str {
@@ -21,6 +22,15 @@ pub table tool_hint(tool: Tool) -> Str {
 }
 
 pub const key_hint = "Arrows aim, Enter taps, Shift and arrows draw, and + and − zoom."
+
+pub fn time(tick: Size) -> Text {
+  seconds = tick / ticks_per_second
+  "{seconds / 60}:{(seconds % 60).zero_pad(2)}"
+}
+
+pub fn mark(deed: Deed) -> Text {
+  "{if deed.act is :add_knot(_) { "Knot" } else { "Tunnel" }} at {time(deed.tick)}"
+}
 
 pub table stage_name(stage: Stage) -> Str {
   :egg         => "Eggs"

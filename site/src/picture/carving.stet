@@ -31,6 +31,11 @@ pub fn Carving.new() -> Carving {
   Carving { texture }
 }
 
+pub fn Carving.clear(edit self) {
+  @texture.redraw(transparent, (edit _) => {})
+  @stamped.clear()
+}
+
 // Stamps whatever has been eaten since the last call.
 pub fn Carving.catch_up(edit self, galleries: [Gallery]) {
   stamps = new_stamps(edit @stamped, galleries)

@@ -3,9 +3,10 @@ import browser
 import gpu
 import graphics { Frame, RenderPass, Sampler, Texture, create_texture_by_drawing }
 import shading { Camera2d, Vec2, black, vec2 }
+import ../rules/disc { Disc }
 import ../rules/outline { sheet_size }
 import ../rules/sheet { GalleryId }
-import ../rules/world { World }
+import ../story/reel { Reel }
 import ./bark
 import ./beads { Bead }
 import ./beetles { Beetle }
@@ -21,32 +22,37 @@ import ./woodcut
 const print_width = 3000
 const print_height = 1840
 
-// `seed` and `knot_count` say which sheet the textures were made from.
+// `seed`, `splices` and `knots` say which sheet, and which telling of it, the textures were made
+// from.
 pub type Picture {
   floor: Texture,
   wood: Texture,
   carving: Carving,
   pub readonly seed: Int,
-  knot_count: Size,
+  splices: Int,
+  knots: List<Disc>,
 }
 
-pub fn Picture.new(world: World) -> Picture {
+pub fn Picture.new(reel: Reel) -> Picture {
+  world = reel.scene().world
   Picture {
     floor: forest_floor.bake(),
     wood: grain.bake(world.outline, world.knots),
     carving: Carving(),
     seed: world.seed,
-    knot_count: world.knots.size,
+    splices: reel.splices,
+    knots: world.knots,
   }
 }
 
-fn Picture.catch_up(edit self, world: World) {
-  if world.seed != @seed { @carving = Carving() }
-  if world.seed != @seed or world.knots.size != @knot_count {
-    @wood = grain.bake(world.outline, world.knots)
+fn Picture.catch_up(edit self, reel: Reel) {
+  world = reel.scene().world
+  if world.seed != @seed or reel.splices != @splices { @carving.clear() }
+  if world.seed != @seed or world.knots != @knots {
+    (@wood, @knots) = (grain.bake(world.outline, world.knots), world.knots)
   }
 
-  (@seed, @knot_count) = (world.seed, world.knots.size)
+  (@seed, @splices) = (world.seed, reel.splices)
   @carving.catch_up(world.sheet.galleries)
 }
 
@@ -57,13 +63,14 @@ data Shot { lens: Lens, blur: F32, roller: F32 }
 pub fn Picture.draw(
   edit self,
   canvas: HTMLCanvasElement,
-  world: World,
+  reel: Reel,
   studied: GalleryId?,
   lens: Lens,
   inking: F32,
 ) {
-  @catch_up(world)
+  @catch_up(reel)
 
+  world = reel.scene().world
   frame = Frame.new(canvas)
   blur = lens.window.y / F32(frame.height) / lens.scale
   shot = Shot { lens, blur, roller: woodcut.roller_position(inking) }

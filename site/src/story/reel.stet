@@ -8,6 +8,8 @@ import ./story { Deed, Place, Story }
 const still_spacing = 12_000
 const most_stills = 20
 
+const longest_hop = 10 * ticks_per_second
+
 // A scene, and how many of the story's deeds have been done in it.
 data Still { scene: Scene, done: Size = 0 }
 
@@ -81,6 +83,12 @@ pub fn Reel.record(edit self, act: Act) {
   @story.end_with(Deed { tick: now, act })
   @shown.done += 1
   @stills.retain(still => still.now() <= now)
+}
+
+// A tick on the way to this one that's quick to wind to. Only going forward can be slow, since
+// there are stills all along the part of a story that's been shown.
+pub fn Reel.hop_toward(self, tick: Size) -> Size {
+  min(tick, max(@now(), @stills[latest_by(@stills, tick)].now()) + longest_hop)
 }
 
 pub fn Reel.wind_to(edit self, tick: Size) {
