@@ -7,10 +7,11 @@ import widgets/tooltips
 import ./controls { Dock, Heading }
 import ./field_note { FieldNote }
 import ./stage
+import ./timeline
 import ./tools
 
 view Page() {
-  <main class="dark" class.inked={stage.rolled > 0.5}>
+  <main class="dark" class.inked={stage.rolled > 0.5} on.keydown={timeline.press_key(event)}>
     <canvas
       role="application"
       tabindex="0"

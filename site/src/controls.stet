@@ -99,7 +99,7 @@ view PaceButton(pace: Pace, label: Str, icon: icons.Drawing) {
   />
 }
 
-view IconButton(label: Str, icon: icons.Drawing, ...button) {
+pub view IconButton(label: Str, icon: icons.Drawing, ...button) {
   <button class="icon ghost" aria-label={label} data-tip={label} ...><Icon name={icon}/></button>
 }
 

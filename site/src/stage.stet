@@ -42,6 +42,8 @@ pub var welcomes_wild = true
 pub var now: Size = 0
 pub var end: Size = 0
 pub var marks: List<Deed> = []
+pub var can_undo = false
+pub var can_redo = false
 
 var requests: List<Request> = []
 pub live is_winding = @requests.last() is some(:wind_to(_))
@@ -72,8 +74,21 @@ pub fn ask(request: Request) {
 pub fn wind_to(tick: Int) {
   if @has_gpu != true { return }
   if @is_winding { _ = @requests.pop() }
-  (@now, @pace) = (min(tick, @end), :paused)
-  ask(:wind_to(@now))
+  @now = min(tick, @end)
+  pause_and_ask(:wind_to(@now))
+}
+
+pub fn undo() {
+  if @can_undo { pause_and_ask(:undo) }
+}
+
+pub fn redo() {
+  if @can_redo { pause_and_ask(:redo) }
+}
+
+fn pause_and_ask(request: Request) {
+  @pace = :paused
+  ask(request)
 }
 
 // A browser may take its GPU away, as after a long sleep, and then have none for a while.
@@ -154,6 +169,7 @@ fn publish(exhibit: Exhibit) {
   @is_inked = exhibit.is_inked()
   @welcomes_wild = exhibit.scene().welcomes_wild
   (@now, @end, @marks) = (exhibit.reel.now(), exhibit.reel.story.end, exhibit.reel.story.marks())
+  (@can_undo, @can_redo) = (exhibit.can_undo(), exhibit.can_redo())
 }
 
 fn roll(seconds: F64) {

@@ -1,7 +1,28 @@
 // The row of controls for a sheet's story.
+import icons
+import widgets/shortcuts { Command }
+import ./controls { IconButton }
 import ./stage
 import ./story/scene { ticks_per_second }
 import ./words
+
+type Shortcut = undo | redo
+
+const commands: List<Command<Shortcut>> = [
+  Command { id: :undo, label: "Undo", keys: "mod+z" },
+  Command { id: :redo, label: "Redo", keys: "mod+shift+z" },
+  Command { id: :redo, label: "Redo", keys: "mod+y" },
+]
+
+var listener = shortcuts.Listener()
+
+pub fn press_key(event: KeyEvent) {
+  shortcut = @listener.press(event, commands) else return
+  match shortcut {
+    :undo => stage.undo()
+    :redo => stage.redo()
+  }
+}
 
 pub view Timeline() {
   // The slider has a notch for each whole second, and one for the end.
@@ -10,6 +31,18 @@ pub view Timeline() {
   live clock = "{words.time(stage.now)} of {words.time(stage.end)}"
 
   <div class="timeline">
+    <IconButton
+      label="Undo"
+      icon={icons.undo_2}
+      disabled={not stage.can_undo}
+      on.click={stage.undo()}
+    />
+    <IconButton
+      label="Redo"
+      icon={icons.redo_2}
+      disabled={not stage.can_redo}
+      on.click={stage.redo()}
+    />
     <div class="track">
       // Between two notches, the browser may think that it's at Home or End already.
       <input

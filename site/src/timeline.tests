@@ -106,6 +106,86 @@ test "a sheet that inked itself stays inked and magnified, and washing it alters
   expect talk.clock() == "6:40 of 6:40" and talk.census() == "0, 0, 463, 0, 387"
 }
 
+test "Undo and Redo go between two stories, paused, by their buttons and their keys" {
+  set_time_limit(1200s)
+  talk = elm_talk()
+  tab = copy talk.tab
+  talk.click("Knot")
+  talk.go_to(35)
+  talk.tap(1040, 510)
+  talk.play_for(45)
+  expect tab.is_enabled("Undo") and tab.is_disabled("Redo")
+
+  talk.click("Undo")
+  expect talk.clock() == "0:35 of 1:20" and talk.marks() == ["Tunnel at 0:30"]
+  tab.focus("Timeline")
+  talk.press("end")
+  expect talk.census() == "0, 0, 41, 0, 118"
+  for keys in ["ctrl+y", "ctrl+shift+z"] {
+    talk.press(keys)
+    expect talk.clock() == "1:20 of 1:20" and talk.census() == "0, 0, 49, 0, 110"
+    expect tab.is_disabled("Redo")
+    talk.press("meta+z")
+  }
+
+  talk.click("Play")
+  talk.click("Redo")
+  expect talk.is_paused() and talk.clock() == "1:20 of 1:20"
+  talk.click("Play")
+  talk.press("ctrl+z")
+  talk.press("ctrl+z")
+  expect talk.is_paused() and talk.clock() == "0:30 of 0:30" and talk.marks().is_empty()
+  talk.play_for(50)
+  expect talk.census() == "0, 0, 31, 0, 93"
+
+  talk.click("Fresh sheet")
+  talk.click("Peel another")
+  expect talk.clock() == "0:00 of 0:00" and tab.is_disabled("Undo") and tab.is_disabled("Redo")
+  talk.click("Play")
+  talk.press("ctrl+z")
+  expect not talk.is_paused()
+}
+
+test "Undo lets go of a stroke that's held, and the browser still asks before leaving" {
+  set_time_limit(1200s)
+  talk = first_sheet()
+  tab = copy talk.tab
+  talk.point_at(1100, 450)
+  tab.pointer_down()
+  talk.point_at(1050, 450)
+  wait(frame)
+  expect talk.marks() == ["Tunnel at 0:24"]
+  talk.press("ctrl+z")
+  talk.point_at(1000, 450)
+  tab.pointer_up()
+  wait(frame)
+  expect talk.marks().is_empty() and tab.is_disabled("Undo") and tab.is_enabled("Redo")
+
+  tab.reload()
+  expect tab.browser_messages() == ["Leave site?"]
+}
+
+test "Undo and Redo draw their own story's knots, and none of the other's" {
+  set_time_limit(1200s)
+  var visit = Visit()
+  (undone, other) = (vec2(1000, 450), vec2(1000, 510))
+  visit.click("Knot")
+  visit.drag(undone, undone)
+  visit.look()
+  visit.press("ctrl+z")
+  visit.look()
+  expect is_bark(visit.color_at(undone))
+  visit.click("Redo")
+  visit.look()
+  expect visit.color_at(undone).g < 100
+
+  // This knot takes the other's place in a single frame, so the sheet has as many as before.
+  visit.click("Undo")
+  visit.drag(other, other)
+  visit.look()
+  expect is_bark(visit.color_at(undone)) and visit.color_at(other).g < 100
+}
+
 // Colors from all over the visitor's nursery.
 fn Visit.sample(self) -> List<TestColor> {
   List.filled_by(60, k => @color_at(vec2(F32(900 + k % 12 * 17), F32(390 + k / 12 * 30))))
