@@ -169,4 +169,12 @@ main:not(:has(canvas:focus-visible)) :is(.sight, .keys) { visibility: hidden; }
   .toolbar [aria-label=Pace], .wild, .ink { order: 1; }
   .toolbar button.icon { min-width: 0; max-width: 10vw; }
   .ink { grid-column: span 3; }
+
+  /* The clock goes over the slider, to leave that more room. */
+  .timeline { display: grid; grid-template-columns: auto auto 1fr auto; gap: 0; }
+  .timeline button.icon { grid-row: 1 / 3; min-width: 0; max-width: 10vw; }
+  .clock { grid-area: 1 / 3; padding-top: 2px; font-size: 0.75rem; line-height: 12px; }
+  .track { grid-area: 2 / 3; }
+  .track input { height: 30px; }
+  .timeline [aria-label="Copy link"] { grid-column: 4; }
 }

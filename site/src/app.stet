@@ -6,9 +6,12 @@ import widgets/toasts
 import widgets/tooltips
 import ./controls { Dock, Heading }
 import ./field_note { FieldNote }
+import ./sharing { BrowserCopier, Copier, UncopiedLink }
 import ./stage
 import ./timeline
 import ./tools
+
+with Copier = BrowserCopier {}
 
 view Page() {
   <main class="dark" class.inked={stage.rolled > 0.5} on.keydown={timeline.press_key(event)}>
@@ -35,6 +38,7 @@ view Page() {
     if stage.has_gpu == false {
       <p class="no-gpu" role="alert">"This page needs a browser with WebGPU."</p>
     }
+    <UncopiedLink/>
     <dialog.ConfirmDialog/>
     <toasts.ToastList/>
     <tooltips.Tooltips/>

@@ -22,6 +22,7 @@ pub type Request =
   | wind_to(tick: Size)
   | undo
   | redo
+  | share
   | fresh_sheet
 
 const head_start = 23 * ticks_per_second
@@ -101,7 +102,7 @@ pub fn Exhibit.carry_out(edit self, request: Request) {
   }
 
   // Washing, magnifying or using its story keeps this sheet and no other, and isn't adding to it.
-  claim if request is :ink(false) | :magnify | :wind_to(_) | :undo | :redo {
+  claim if request is :ink(false) | :magnify | :share | :wind_to(_) | :undo | :redo {
     succeeds and @is_kept and @is_touched == old @is_touched
   } else {
     @is_kept == (old @is_kept and request is not :fresh_sheet)
@@ -120,7 +121,7 @@ pub fn Exhibit.carry_out(edit self, request: Request) {
     }
     :ink(true) => @inking = :print
     :ink(false) => (@inking, @is_kept) = (:bare, true)
-    :magnify => @is_kept = true
+    :magnify | :share => @is_kept = true
     :study(at) => if gallery_near(@world().sheet, at) is some(id) { @studied = id }
     :stop_studying => @studied = none
     :wind_to(tick) => @wind_to(tick)

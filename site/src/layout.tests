@@ -1,8 +1,12 @@
 // Where the controls and the sheet lie, in windows of many sizes.
 import shading { Vec2, vec2 }
-import test_tabs { BoundingBox, BrowserTab, TestColor, css, open_blank_tab, wait }
+import test_tabs { BoundingBox, BrowserTab, TestColor, css, open_blank_tab, role, wait }
 import ./picture/lens { Bars, Lens }
 import ./rules/outline { sheet_size }
+import ./story/link
+import ./story/scene { Outset }
+import ./story/story { Place, Story }
+import ./talk { Talk, first_sheet }
 import ./visit { Visit, is_ink, is_pale }
 
 with test_tabs
@@ -140,4 +144,58 @@ test "in every window, the controls are in view, apart, and clear of a sheet tha
 
   full_size = (1376, if has_touch { 960 } else { 952 })
   expect places.get(full_size) is some(box) and (box.x.round(), box.y.round()) == (8.0, 56.0)
+}
+
+test "a finger and the keyboard reach each of the story's controls, and the clock moves nothing" {
+  set_time_limit(1200s)
+  talk = first_sheet(has_touch: true)
+  tab = copy talk.tab
+  talk.click("Wild beetles")
+  talk.click("Wild beetles")
+  talk.click("Undo")
+
+  // A button's name alone would match its tooltip too.
+  (undo, redo, copy_link) =
+    (role(:button, "Undo"), role(:button, "Redo"), role(:button, "Copy link"))
+
+  for (width, height) in [(360, 640), (640, 360), (800, 500), (1376, 912)] {
+    tab.resize(width, height, pixel_ratio: 0.25)
+    wait(250ms)
+    (sheet, track) = (sheet_box(tab, width, height), tab.bounding_box("Timeline"))
+    expect track.width > 180.0
+    tab.focus(css("canvas"))
+    for control in [undo, redo, "Timeline", copy_link] {
+      tab.press("tab")
+      expect tab.is_focused(control)
+    }
+
+    for control in ["Timeline", "Redo", "Undo", "Copy link"] {
+      tab.tap(if control == "Timeline" { control } else { role(:button, control) })
+      wait(250ms)
+      match control {
+        "Timeline" => expect talk.clock() == "0:12 of 0:24"
+        "Redo" => expect tab.is_disabled(redo)
+        "Undo" => expect tab.is_enabled(redo)
+        else => expect tab.is_visible("The link is copied.")
+      }
+
+      expect sheet_box(tab, width, height) == sheet and tab.bounding_box("Timeline") == track
+    }
+  }
+}
+
+test "a clock with more digits moves neither the sheet nor the slider" {
+  set_time_limit(1200s)
+  var story = Story(Outset { seed: 1, welcomes_wild: false })
+  story.reach(59 * 3600)
+  talk = Talk("/#{link.write(Place { story, tick: 0 })}")
+  tab = copy talk.tab
+  for (width, height) in [(360, 640), (640, 360), (800, 500), (1376, 912)] {
+    tab.resize(width, height, pixel_ratio: 0.25)
+    talk.go_to(1)
+    (sheet, track) = (sheet_box(tab, width, height), tab.bounding_box("Timeline"))
+    talk.go_to(608)
+    expect talk.clock() == "10:08 of 59:00"
+    expect sheet_box(tab, width, height) == sheet and tab.bounding_box("Timeline") == track
+  }
 }

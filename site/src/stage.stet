@@ -12,6 +12,7 @@ import ./picture/lens { Bars, Lens }
 import ./picture/picture { Picture }
 import ./rules/findings { Finding, examine }
 import ./rules/larva { Stage }
+import ./sharing
 import ./story/story { Deed }
 import ./words
 
@@ -111,9 +112,19 @@ task guard_visitors_sheet {
   await router.ask_before_leaving("Leave this sheet? What you drew on it will be gone.")
 }
 
-pub fn play(canvas: HTMLCanvasElement) {
+fn open_exhibit() -> Exhibit {
+  if sharing.linked_place() is some(place) {
+    (@pace, @now, @end) = (:paused, place.tick, place.story.end)
+    @requests.push(:wind_to(place.tick))
+    return Exhibit.telling(place.story)
+  }
+
   // An address such as "?sheet=7" always gives the same sheet.
-  var exhibit = Exhibit.opening(router.query("sheet")?.to_int() else Random.below(1_000_000))
+  Exhibit.opening(router.query("sheet")?.to_int() else Random.below(1_000_000))
+}
+
+pub fn play(canvas: HTMLCanvasElement) {
+  var exhibit = open_exhibit()
   var last_frame = await Window.next_frame(), unspent = tick_seconds / 2.0
   loop {
     frame = await Window.next_frame()
@@ -160,6 +171,7 @@ fn next_hop(exhibit: Exhibit) -> Size? {
 
 fn carry_out(edit exhibit: Exhibit, request: Request) {
   exhibit.carry_out(request) catch refusal { toasts.show(words.refusal(refusal)) }
+  if request is :share { sharing.copy_link(exhibit.reel.place()) }
 }
 
 fn publish(exhibit: Exhibit) {

@@ -68,5 +68,6 @@ pub view Timeline() {
       </div>
     </div>
     <p class="clock">{@clock}</p>
+    <IconButton label="Copy link" icon={icons.link} on.click={stage.ask(:share)}/>
   </div>
 }

@@ -1,0 +1,83 @@
+import test_tabs { css, wait }
+import ./talk { Talk, elm_talk, first_sheet, frame }
+
+with test_tabs
+
+const damage_notice = "That link is damaged or cut short, so here is an ordinary sheet."
+
+// The address that's copied, from its first slash.
+fn copy_path(talk: Talk) -> Text {
+  talk.click("Copy link")
+  expect talk.tab.is_visible("The link is copied.")
+  address = talk.tab.copied() else panic("nothing was copied")
+  expect address.starts_with("http")
+  "/" + (address.cut_last('/').1 else panic("{address} has no path"))
+}
+
+test "a link opens paused at its moment in another browser, unless it's cut short" {
+  set_time_limit(1200s)
+  mine = elm_talk()
+  mine.go_to(50)
+  mine.click("Ink")
+  mine.click("Zoom in")
+  path = copy_path(mine)
+  mine.tab.close()
+
+  theirs = Talk(path, browser: "theirs")
+  tab = copy theirs.tab
+  wait(1s)
+  expect theirs.is_paused() and theirs.clock() == "0:50 of 1:20"
+  expect theirs.census() == "0, 27, 39, 0, 93" and theirs.marks() == ["Tunnel at 0:30"]
+  expect tab.is_disabled("Undo") and tab.is_disabled("Zoom out") and tab.is_visible("Ink")
+  expect not tab.is_visible(damage_notice)
+  tab.focus("Timeline")
+  theirs.press("end")
+  expect theirs.clock() == "1:20 of 1:20" and theirs.census() == "0, 0, 41, 0, 118"
+  tab.close()
+
+  cut = Talk(path.first_bytes(path.size - 5), browser: "theirs")
+  expect cut.tab.is_visible(damage_notice)
+  expect cut.clock() == "0:23 of 0:23" and not cut.is_paused() and cut.marks().is_empty()
+}
+
+test "a link that's pasted over the address opens too" {
+  set_time_limit(1200s)
+  talk = first_sheet()
+  talk.go_to(10)
+  path = copy_path(talk)
+  talk.tab.visit("/")
+  wait(frame)
+  talk.tab.visit(path)
+  wait(1s)
+  expect talk.clock() == "0:10 of 0:24" and talk.census() == "9, 44, 2, 0, 0"
+}
+
+test "time never inks a sheet whose link was copied, or that was opened by it" {
+  set_time_limit(1200s)
+  talk = first_sheet()
+  path = copy_path(talk)
+  if each(false, true) {
+    talk.tab.visit(path)
+    wait(frame)
+  }
+
+  talk.play_for(205)
+  expect talk.clock() == "3:49 of 3:49" and talk.tab.is_visible("Ink")
+}
+
+data Refusing {}
+
+Refusing is Copier {
+  fn write(self, _: Str) -> Copier.write { :refused }
+}
+
+test "a link that the browser won't copy is shown" with Copier = Refusing {} {
+  set_time_limit(1200s)
+  talk = first_sheet()
+  talk.click("Copy link")
+  expect not talk.tab.is_visible("The link is copied.")
+  fragment = talk.tab.value(css("dialog input")).cut('#').1 else panic("the link has no story")
+  expect link.read(fragment)?.tick == 24 * 60
+  talk.click("Close")
+  expect not talk.tab.is_visible(css("dialog"))
+}
