@@ -2,7 +2,7 @@
 
 @palette { color: #e0a458; gray: warm }
 
-:root { --font-heading: "Iowan Old Style", Palatino, Georgia, serif; --font-size: 14px; }
+:root { --font-heading: "Iowan Old Style", Palatino, Georgia, serif; --font-size: 14px; --above-dock: 112px; }
 
 html, body { height: 100%; margin: 0; overflow: hidden; background: #10150c; }
 
@@ -99,7 +99,7 @@ main:not(:has(canvas:focus-visible)) :is(.sight, .keys) { visibility: hidden; }
 
 .field-note {
   position: fixed;
-  inset: auto auto 9.5rem 0.75rem;
+  inset: auto auto var(--above-dock) 0.75rem;
   width: min(17rem, 100vw - 1.5rem);
   padding: 0.7rem 0.9rem;
   border-radius: 0.3rem;
@@ -119,7 +119,7 @@ main:not(:has(canvas:focus-visible)) :is(.sight, .keys) { visibility: hidden; }
 
 .ink { min-width: 5.5rem; }
 
-.toasts { --toasts-inset: auto 1rem 9.5rem auto; }
+.toasts { --toasts-inset: auto 1rem var(--above-dock) auto; }
 
 .no-gpu { position: fixed; inset: 45% 1rem auto; text-align: center; }
 
@@ -161,6 +161,7 @@ main:not(:has(canvas:focus-visible)) :is(.sight, .keys) { visibility: hidden; }
 
 /* The census goes under the hint, and the toolbar takes two rows. */
 @media (width < 640px) {
+  :root { --above-dock: 162px; }
   .heading { flex-direction: column; align-items: stretch; }
   .census { width: auto; }
 
