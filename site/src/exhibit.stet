@@ -47,6 +47,7 @@ pub type Exhibit {
   undoable: List<Place> = [],
   redoable: List<Undone> = [],
 }
+  claim if @is_holding { @reel.is_at_end() and @redoable.is_empty() }
   // An eaten bit stays with its gallery until the reel is spliced or the sheet is replaced. The
   // picture knows those by the count of splices and by the seed.
   claim every method {
@@ -111,6 +112,50 @@ pub fn Exhibit.carry_out(edit self, request: Request) {
   // No request but inking or washing changes how the same sheet is inked.
   claim if request is not :ink(_) | :fresh_sheet { @inking == old @inking }
 
+  // A refusal drops nothing, and nor does looking, zooming, inking, washing or copying a link.
+  claim if fails { identical(self, old self) }
+  claim if request is :ink(_) | :magnify | :study(_) | :stop_studying | :share {
+    identical(@reel, old @reel)
+  }
+
+  // Winding shows the moment that's asked for. It only changes the story by letting go of a stroke.
+  claim if request is :wind_to(tick) {
+    @reel.now() == min(tick, old @reel.story.end)
+      and @reel.story.end == old @reel.story.end
+      and @reel.story.keeps(old @reel.story, old @reel.story.end)
+      and (old @is_holding or identical(@reel.story, old @reel.story))
+      and not @is_holding
+  }
+
+  // A change ends the story at this moment and keeps its past. It's the next thing to be undone.
+  claim if succeeds and old @is_changed_by(request) {
+    @reel.now() == old @reel.now()
+      and @reel.is_at_end()
+      and @reel.story.keeps(old @reel.story, @reel.now())
+      and identical(@undoable, old @undoable + [old @reel.place()])
+      and @redoable.is_empty()
+  }
+
+  // Undo returns to the place before the latest change, and Redo to the one that Undo left.
+  claim if request is :undo and old @undoable.last() is some(before) {
+    identical(@reel.place(), before)
+      and identical(@undoable + [before], old @undoable)
+      and @redoable.last() is some(undone)
+      and identical(@redoable, old @redoable + [undone])
+      and identical(undone.before, before)
+      and (old @is_holding or identical(undone.left, old @reel.place()))
+  }
+
+  claim if request is :redo and old @redoable.last() is some(undone) {
+    identical(@reel.place(), undone.left)
+      and identical(@redoable + [undone], old @redoable)
+      and identical(@undoable, old @undoable + [undone.before])
+  }
+
+  claim if request is not :undo | :redo | :fresh_sheet and not old @is_changed_by(request) {
+    identical(@undoable, old @undoable) and identical(@redoable, old @redoable)
+  }
+
   match request {
     :start_tunnel(species, at) => @add(:start_tunnel(species, at))
     :extend_tunnel(to) => if @is_holding { @record(:extend_tunnel(to)) }
@@ -129,6 +174,11 @@ pub fn Exhibit.carry_out(edit self, request: Request) {
     :redo => @redo()
     :fresh_sheet => @peel_next_sheet(visitors_turn)
   }
+}
+
+spec fn Exhibit.is_changed_by(self, request: Request) -> Bool {
+  request is :start_tunnel(_, _) | :add_knot(_)
+    or (request is :welcome_wild(are_welcome) and are_welcome != @scene().welcomes_wild)
 }
 
 fn Exhibit.peel_next_sheet(edit self, wait: Wait) {
@@ -158,10 +208,15 @@ fn Exhibit.let_go(edit self) {
 
 // At the story's end, a mother doesn't wait for more of a stroke that nobody is holding.
 fn Exhibit.end_unheld_stroke(edit self) {
+  proved require @reel.is_at_end()
+
   if @world().guided is not none and not @is_holding { @record(:finish_tunnel) }
 }
 
 fn Exhibit.record(edit self, act: Act) {
+  // So nothing but a visitor's change ever drops a future.
+  proved require @reel.is_at_end()
+
   @reel.record(act) catch _ { panic("only a tunnel or a knot is ever refused") }
 }
 
@@ -189,6 +244,8 @@ fn Exhibit.redo(edit self) {
 }
 
 fn Exhibit.return_to(edit self, place: Place) {
+  proved require not @is_holding
+
   noted = @noted_bite()
   @reel.return_to(place)
   @find_note(noted)
@@ -214,11 +271,21 @@ pub fn Exhibit.step(edit self) {
       and (old @world().arrival is not none or @world().arrival is none)
   }
 
-  if @reel.is_at_end() { @carry_on_live() } else { _ = @reel.step() }
-}
+  // Time takes nothing from a story, and adds to it only at its end.
+  claim if @world().seed == old @world().seed {
+    @reel.now() == old @reel.now() + 1
+      and @reel.story.keeps(old @reel.story, old @reel.story.end)
+      and (old @reel.is_at_end() or identical(@reel.story, old @reel.story))
+      and identical(@undoable, old @undoable)
+      and identical(@redoable, old @redoable)
+  }
 
-// Washing off a finale lets wild mothers back in, but only from the story's end.
-fn Exhibit.carry_on_live(edit self) {
+  if not @reel.is_at_end() {
+    _ = @reel.step()
+    return
+  }
+
+  // Washing off a finale lets wild mothers back in, but only from the story's end.
   if @scene().is_closed and @inking is not :finale { @record(:close(false)) }
   is_full = @reel.step()
   @end_unheld_stroke()
@@ -229,6 +296,8 @@ fn Exhibit.carry_on_live(edit self) {
 
 // A full sheet is inked, shown for a while and replaced, unless the visitor inked it.
 fn Exhibit.wind_up(edit self) {
+  proved require @reel.is_at_end()
+
   match @inking {
     :bare => {
       @inking = :finale

@@ -1,7 +1,9 @@
 // A story, and the one moment of it that's on show. A sheet can't be run backward, so an earlier
 // moment is reached by telling the story again, from a still that was kept along the way.
+import ../rules/sheet { carries_on }
 import ./scene { Act, Scene, ticks_per_second }
 import ./story { Deed, Place, Story }
+import ./telling { told }
 
 // Stills are about this much effort apart, which takes a browser a few hundredths of a second. Each
 // holds a whole sheet, so a long story's are thinned out.
@@ -21,13 +23,41 @@ pub type Reel {
   stills: List<Still>,
   pub readonly splices: Int = 0,
 }
+  // However it was reached, the scene on show is what this story gives when it's told from bare
+  // bark up to this tick, with all of the deeds so far and none that's later.
+  claim @shown.is_on_the_way(@story) and @shown.is_up_to_date(@story)
+  claim every still in @stills { still.is_on_the_way(@story) }
+  // Until it's spliced, an eaten bit stays with its gallery.
+  claim every method {
+    @story.outset == old @story.outset
+      and @splices >= old @splices
+      and (@splices > old @splices or carries_on(old @scene().world.sheet, @scene().world.sheet))
+  }
+
+// The story passes through this still, though it may have more to do in the same tick.
+spec fn Still.is_on_the_way(self, story: Story) -> Bool {
+  @done <= story.deeds.size
+    and @is_within(story)
+    and (every k in 0..@done { story.deeds[k].tick <= @now() })
+    and @scene.world.seed == story.outset.seed
+    and identical(some(@scene), told(story.outset, story.deeds[..@done], @now()))
+}
+
+spec fn Still.is_up_to_date(self, story: Story) -> Bool {
+  every k in @done..story.deeds.size { story.deeds[k].tick > @now() }
+}
+
+// A moment of a story is the same, bit for bit and creature for creature, however it's reached.
+pub proof fn a_moment_is_always_the_same(one: Reel, other: Reel) {
+  require one.story.outset == other.story.outset and identical(one.story.deeds, other.story.deeds)
+  require one.now() == other.now()
+  claim identical(one.scene(), other.scene())
+}
 
 // Shows a story's first moment.
 pub fn Reel.new(story: Story) -> Reel {
-  var shown = Still { scene: Scene(story.outset) }
-  stills = [copy shown]
-  shown.do_deeds(story)
-  Reel { story, shown, stills }
+  first = Still { scene: Scene(story.outset) }
+  Reel { story, shown: first.resumed(story), stills: [first] }
 }
 
 pub fn Reel.scene(self) -> read Scene { @shown.scene }
@@ -44,6 +74,13 @@ fn Still.effort(self) -> Int {
 
 // Goes on by a tick, which lengthens the story if it's at its end. Returns what Scene.step does.
 pub fn Reel.step(edit self) -> Bool {
+  claim @now() == old @now() + 1 and @splices == old @splices
+  claim identical(@story.deeds, old @story.deeds) and @story.end == max(old @story.end, @now())
+  claim if old (@scene().wait > 0 or not @scene().welcomes_wild) {
+    @scene().wait >= old @scene().wait - 1
+      and (old @scene().world.arrival is not none or @scene().world.arrival is none)
+  }
+
   is_full = @shown.scene.step()
   @story.reach(@shown.now())
   if @shown.now() % ticks_per_second == 0 { keep_if_due(edit @stills, @shown) }
@@ -52,6 +89,10 @@ pub fn Reel.step(edit self) -> Bool {
 }
 
 fn keep_if_due(edit stills: List<Still>, still: Still) {
+  claim every kept in stills {
+    identical(kept, still) or any was in old stills { identical(kept, was) }
+  }
+
   at = latest_by(stills, still.now())
   if still.effort() - stills[at].effort() < still_spacing { return }
   stills.insert(at + 1, still)
@@ -70,6 +111,12 @@ fn latest_by(stills: [Still], tick: Size) -> Size {
 
 // Only a forged link can have a deed that's refused, and that does nothing.
 fn Still.do_deeds(edit self, story: Story) {
+  proved require @is_on_the_way(story)
+  claim @is_on_the_way(story) and @is_up_to_date(story) and @now() == old @now()
+  claim carries_on(old @scene.world.sheet, @scene.world.sheet)
+  claim @scene.wait >= old @scene.wait
+  claim if old @scene.world.arrival is none { @scene.world.arrival is none }
+
   while story.deeds.get(@done) is some(deed) and deed.tick == @now() {
     @scene.apply(deed.act) catch _ {}
     @done += 1
@@ -78,6 +125,13 @@ fn Still.do_deeds(edit self, story: Story) {
 
 // Does something at this moment, which becomes the story's end, unless it's refused.
 pub fn Reel.record(edit self, act: Act) {
+  claim if fails { identical(self, old self) } else { @is_at_end() }
+  claim @now() == old @now() and @splices == old @splices
+  claim @story.keeps(old @story, @now())
+  claim if succeeds {
+    identical(@story.deeds.last(), some(Deed { tick: @now(), act }))
+  }
+
   @shown.scene.apply(act)
   now = @shown.now()
   @story.end_with(Deed { tick: now, act })
@@ -93,19 +147,27 @@ pub fn Reel.hop_toward(self, tick: Size) -> Size {
 
 pub fn Reel.wind_to(edit self, tick: Size) {
   require tick <= @story.end
+  claim @now() == tick and identical(@story, old @story)
 
   at = latest_by(@stills, tick)
-  if tick < @now() or @now() < @stills[at].now() { @splice_in(copy @story, at) }
+  if tick < @now() or @now() < @stills[at].now() {
+    @shown = @stills[at].resumed(@story)
+    @splices += 1
+  }
+
   @run_to(tick)
 }
 
 // Goes to a moment of another story of the same sheet, and keeps the stills that the two share.
 pub fn Reel.return_to(edit self, place: Place) {
   require place.story.outset == @story.outset
+  claim identical(@place(), place)
 
   shared = @story.shared_with(place.story)
   @stills.retain(still => still.done <= shared and still.is_within(place.story))
-  @splice_in(place.story, latest_by(@stills, place.tick))
+  @story = place.story
+  @shown = @stills[latest_by(@stills, place.tick)].resumed(@story)
+  @splices += 1
   @run_to(place.tick)
 }
 
@@ -114,12 +176,16 @@ fn Still.is_within(self, story: Story) -> Bool {
   @now() <= (story.deeds.get(@done)?.tick else story.end)
 }
 
-fn Reel.splice_in(edit self, take story: Story, at: Size) {
-  (@story, @shown) = (story, copy @stills[at])
-  @shown.do_deeds(@story)
-  @splices += 1
+fn Still.resumed(take self, story: Story) -> Still {
+  proved require @is_on_the_way(story)
+
+  @do_deeds(story)
+  self
 }
 
 fn Reel.run_to(edit self, tick: Size) {
+  proved require @now() <= tick <= @story.end
+  claim @now() == tick and identical(@story, old @story)
+
   while @now() < tick { _ = @step() }
 }

@@ -5,6 +5,7 @@ import ../rules/disc { Disc }
 import ../rules/sheet { carries_on }
 import ../rules/species { Species }
 import ../rules/world { World }
+import ./telling { acted, stepped }
 
 // Whatever can be done to a sheet, apart from letting time pass. The exhibit closes a sheet to wild
 // mothers while its finale is shown.
@@ -47,6 +48,7 @@ pub fn Scene.new(outset: Outset) -> Scene {
 }
 
 pub fn Scene.apply(edit self, act: Act) {
+  claim identical(some(self), acted(old self, act)) and @world.ticks == old @world.ticks
   claim if fails { identical(self, old self) }
 
   // Adding to the sheet begins a visitor's turn, and no act cuts it short or sends a mother.
@@ -82,6 +84,8 @@ fn Scene.add_knot(edit self, at: Vec2) {
 
 // Returns true if a wild mother was due in this tick, and none could come.
 pub fn Scene.step(edit self) -> Bool {
+  claim identical(some(self), stepped(old self)) and @world.ticks == old @world.ticks + 1
+
   // No wild mother sets out while they're switched off, or until the wait has run down.
   claim if old (@wait > 0 or not @welcomes_wild) {
     @wait >= old @wait - 1 and (old @world.arrival is not none or @world.arrival is none)

@@ -4,6 +4,20 @@ import ./scene { Act, Outset }
 // An act comes after its tick has passed, so it's part of that moment.
 pub data Deed { tick: Size, act: Act }
 
+// `==` alone would take -0 for 0.
+fn Deed.is_identical(self, other: Deed) -> Bool {
+  claim if result { identical(self, other) }
+
+  self == other and point_bits(@act) == point_bits(other.act)
+}
+
+fn point_bits(act: Act) -> (u32, u32)? {
+  match act {
+    :start_tunnel(_, at) | :extend_tunnel(at) | :add_knot(at) => (at.x.bits(), at.y.bits())
+    :finish_tunnel | :welcome_wild(_) | :close(_) => none
+  }
+}
+
 // `end` is the latest tick that the story has reached.
 pub type Story {
   pub readonly outset: Outset,
@@ -21,9 +35,21 @@ pub fn Story.reach(edit self, tick: Size) { @end = max(@end, tick) }
 
 // Ends the story with this deed, and drops all that was later.
 pub fn Story.end_with(edit self, deed: Deed) {
+  spec was = old @deeds
+  claim @outset == old @outset and @end == deed.tick
+  claim 1 <= @deeds.size <= was.size + 1 and identical(@deeds, was[..@deeds.size - 1] + [deed])
+  claim every k, earlier in was { (k < @deeds.size - 1) == (earlier.tick <= deed.tick) }
+
   while @deeds.last() is some(last) and last.tick > deed.tick { _ = @deeds.pop() }
   @deeds.push(deed)
   @end = deed.tick
+}
+
+// It still has every deed that it had up to this tick.
+pub spec fn Story.keeps(self, was: Story, tick: Size) -> Bool {
+  every k, deed in was.deeds {
+    if deed.tick <= tick { k < @deeds.size and identical(@deeds[k], deed) }
+  }
 }
 
 // The deeds that added a tunnel or a knot.
@@ -33,8 +59,11 @@ pub fn Story.marks(self) -> List<Deed> {
 
 // How many deeds two stories begin with in common.
 pub fn Story.shared_with(self, other: Story) -> Size {
+  claim result <= @deeds.size and result <= other.deeds.size
+  claim every k in 0..result { identical(@deeds[k], other.deeds[k]) }
+
   for k, deed in @deeds {
-    if other.deeds.get(k) != deed { return k }
+    if not (other.deeds.get(k) is some(theirs) and deed.is_identical(theirs)) { return k }
   }
 
   @deeds.size
