@@ -8,7 +8,7 @@ import ./stage
 pub action save_print() {
   skip if running
 
-  await until not stage.is_winding
+  await until stage.has_caught_up
   picture = stage.picture else return
   (print, name) = (picture.print(), "under-the-bark-{picture.seed}.png")
   if await to_png(print) is some(image) {

@@ -22,7 +22,7 @@ const tick_seconds = 1.0 / 60.0
 const longest_frame_seconds = 0.25
 
 // A long jump is spread over several frames, so that the slider keeps up with a finger.
-const winding_per_frame = 30ms
+const winding_per_frame = 40ms
 
 const rolling_seconds = 2.5
 
@@ -47,7 +47,8 @@ pub var can_undo = false
 pub var can_redo = false
 
 var requests: List<Request> = []
-pub live is_winding = @requests.last() is some(:wind_to(_))
+live is_winding = @requests.last() is some(:wind_to(_))
+pub live has_caught_up = @requests.is_empty()
 pub var picture: Picture? = none
 
 // How far the roller has got across the sheet, from 0 to 1.

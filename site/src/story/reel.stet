@@ -10,7 +10,7 @@ import ./telling { told }
 const still_spacing = 12_000
 const most_stills = 20
 
-const longest_hop = 10 * ticks_per_second
+const longest_hop = ticks_per_second
 
 // A scene, and how many of the story's deeds have been done in it.
 data Still { scene: Scene, done: Size = 0 }
@@ -142,6 +142,8 @@ pub fn Reel.record(edit self, act: Act) {
 // A tick on the way to this one that's quick to wind to. Only going forward can be slow, since
 // there are stills all along the part of a story that's been shown.
 pub fn Reel.hop_toward(self, tick: Size) -> Size {
+  claim if tick <= @now() { result == tick } else { @now() < result <= tick }
+
   min(tick, max(@now(), @stills[latest_by(@stills, tick)].now()) + longest_hop)
 }
 
