@@ -13,7 +13,7 @@ A sheet of bark lies on the forest floor, inside up. Mother beetles bore into it
 - Scroll or pinch to zoom, pause or hurry time, or peel a **fresh sheet**.
 - **By keyboard,** Tab to the sheet. The arrows move a sight, Enter or Space taps there, Shift with the arrows draws, and +, - and 0 zoom. At the window's edge, the sight pushes a magnified sheet along.
 
-Unless it's magnified, the sheet lies between the heading and the toolbar, in any window from 360 by 640 or 640 by 360 upward. Only the field note and passing messages may overlap it. Choosing a tool doesn't move the sheet or undo a zoom. In a tall window the sheet is turned a quarter clockwise. A saved print always lies lengthwise.
+Unless it's magnified, the sheet lies between the heading and the timeline, in any window from 360 by 640 or 640 by 360 upward. Only the field note and passing messages may overlap it. Choosing a tool doesn't move the sheet or undo a zoom. In a tall window the sheet is turned a quarter clockwise. A saved print always lies lengthwise.
 
 Wild mothers fly in by themselves, unless you switch them off, and none sets out for 45 seconds after you begin a tunnel or add a knot. Those are the sheet's seconds, which stop while it's paused and go faster in a hurry. Left alone, the sheet fills up in a few minutes, is inked, and gives way to the next. A sheet that you've drawn on stays until you put it aside or leave the page, and you're asked before either. Once you've washed a sheet, or had it on view magnified, time never inks or replaces it, even after you zoom out, and one that's inked already stays so until it's washed. That adds nothing to it, so you aren't asked before it goes. An address such as `?sheet=7` always opens the same sheet.
 
@@ -28,6 +28,11 @@ The three species are loosely modeled on real ones, and their numbers were chose
 
 Time never inks or replaces a sheet once you've used its slider, Undo or Copy link, or opened it from a link. A fresh sheet begins a new story, and can't be undone. You're asked first once you've added a tunnel or a knot, even if you've since undone it or gone back before it.
 
+The ticket left these open, and the owner may want them otherwise:
+- Opening a link isn't adding to a sheet, so you aren't asked before that sheet goes, until you add to it.
+- No wild mother comes while a sheet shows the ink that it gave itself, and that's part of its story. They come again from the story's end, once it's washed or opened from a link, and after a change that's made before it was inked.
+- The story is in the part of a link after the #, and anything there that can't be read counts as a damaged link. A stroke adds about 14 characters for each move of the pointer, so a link can be too long for some mail and chat programs.
+
 ## The rules
 The sheet is a grid of 1360 by 800 *bits* of bark. A *gallery* is all that one larva has eaten, or all that the mothers of one nursery have.
 
@@ -37,7 +42,7 @@ The owner has settled what the spec leaves open:
 - A sheet doesn't outlast a reload, for now, unless you keep its link.
 
 **Proved**, for calls that return:
-- **Each bit is eaten at most once.** An eaten bit stays with its gallery through every tick and every request of a visitor's, until an empty sheet replaces the whole one. A bite or a chamber changes only the uneaten bark under it, and every gallery is credited with exactly as many bits as it holds.
+- **Each bit is eaten at most once.** An eaten bit stays with its gallery through every tick and every act of a story, live or replayed. It only comes back when the slider, Undo or Redo shows another moment, or an empty sheet replaces the whole one. A bite or a chamber changes only the uneaten bark under it, and every gallery is credited with exactly as many bits as it holds.
 - **A wall always remains.** At least two uneaten bits stand between any two galleries. That goes for a mother and her own eggs too, which she seals off as real ones do.
 - **A larva turns toward the most room that it senses.** It has seven ways to turn. A way is *open* if its bite would hold some fresh bark, and nothing that's hard, another's or part of another's wall. In a tick, a larva's gallery gains at most one disc, and nothing else ever adds to it. If that's a bite, it's the bite along an open way that no other open way beats for room.
   - The room along a way is a weighted sum of 13 feelers, the same on the left as on the right. If every feeler on one side finds more bark than its twin, a turn to that side has more room than the same turn to the other.
@@ -48,8 +53,11 @@ The owner has settled what the spec leaves open:
 - **The discs that the picture is drawn from are true to the grid.** A gallery's bites and chamber cover exactly the bits that it holds, and they're only ever added to. A knot is accepted just if it's all on uneaten bark, and none of it is ever eaten.
 - **A mother skips no part of her route.** As she bores, she takes its points in order, and is only done with one when she's beside it. That she heads for it, and that this means within five bits, is only tested.
 - **A short stroke isn't the end of a nursery.** After a tick, a mother who has bored all of a finished stroke has an egg, is blocked or has set out on her own shape. Time never sends on one who has laid, is blocked or is still being led, and never lengthens the route of one who has set out already. That she then bores that shape and lays along it is only tested.
-- **A visitor's sheet stays.** Once a request for a tunnel or a knot has succeeded, only the request for a fresh sheet replaces that one. The same goes for a request to wash it or a report that it's magnified, and time never changes whether such a sheet is inked. Nor does time replace one that a visitor has inked or is studying. Which requests begin and end inking and studying is only tested, and so is that the page reports a magnified sheet.
-- **A visitor gets their turn.** Beginning a tunnel or adding a knot starts a wait that no request shortens. No wild mother sets out until it's over, or while they're switched off. That it lasts 45 seconds is only tested.
+- **A visitor's sheet stays.** Once a request for a tunnel or a knot has succeeded, only the request for a fresh sheet replaces that one. The same goes for a request to wash it, wind it, undo, redo or copy its link, for a report that it's magnified, and for a sheet that's made from a link's story, and time never changes whether such a sheet is inked. Nor does time replace one that a visitor has inked or is studying. Which requests begin and end inking and studying is only tested, and so is that the page reports a magnified sheet.
+- **A visitor gets their turn.** Beginning a tunnel or adding a knot starts a wait that no request shortens, except by showing another moment. No wild mother sets out until it's over, or while they're switched off. That it lasts 45 seconds is only tested.
+- **A moment of a story is always the same.** The sheet and creatures on show are just those that the story gives when it's told from bare bark up to that tick, whether they were reached live, by the slider, by replay, or by Undo or Redo. So the rules above hold along every story. That a link gives back the story that it was made from is only tested.
+- **Only a change drops a future.** A refused request changes nothing, and looking, zooming, inking, washing and copying a link leave the story and its moment alone. Time adds to a story only at its end. Winding shows the moment that's asked for, and leaves the story as it was unless a stroke is held. A change ends the story at that moment, and keeps all that was done until then. That the right act is recorded, and that a stroke is let go, is only tested.
+- **Undo returns to the story and the moment just before the latest change** that hasn't been undone, and Redo to those that Undo left, until another change is made. What Redo brings back of a stroke that was held is only tested.
 
 These proofs reach as far as the `Exhibit`. The frame loop that holds it, and the controls that send it requests, are only tested.
 
@@ -59,6 +67,9 @@ These proofs reach as far as the `Exhibit`. The frame loop that holds it, and th
 - Every larva hatches and comes to an end. A lone one on open bark is never crowded out, and takes a wide chamber as soon as it's full. Every chamber takes in the end of its tunnel.
 - The only bits that can't be eaten are the knots and what lies beyond the sheet's edge.
 - That wild mothers do come, and when a full sheet is inked and replaced.
+- The exhibit agrees with a plain model of stories, strokes, Undo and Redo, on generated steps. A note stays on its own gallery or closes.
+- Any story reads back from its link. A link is refused wherever it's cut, and whichever character is changed or lost. It's proved only that reading one never panics.
+- The slider, its clock and marks, the census, the switch, the picture and a print follow the moment on show, and Undo and Redo follow their keys.
 - No control covers the unmagnified sheet or is alone on a row, at some 70 window sizes, with and without a touch screen.
 - No window mirrors or stretches the sheet. The keyboard can use every tool, and the browser asks before it leaves a visitor's sheet.
 - The picture, from the discs on. Each disc is stamped once, the stamps cut out just the eaten bits, two galleries' discs never touch, and thin walls show in the woodcut. Page tests run a twin of the world, and look for each kind of creature where the twin says it is. They also read the census and the field notes.
@@ -68,10 +79,13 @@ No rule is left to a check at run time.
 
 It has only been run on Chromium's software GPU, so its frame rate on a real one hasn't been measured.
 
+Jumps were timed by hand, in five-minute stories. Working out a moment takes under 0.1 s in a part of the story that's been shown. All five minutes at once, as after opening a link, take 1.1 s, or 1.6 s if the sheet is crammed with nurseries, and the slider spreads that over frames. The GPU then stamps the galleries afresh, which takes the software one up to 3.3 s more for a full sheet of wild nurseries, and longer for a crammed one. So the ticket's two seconds need a real GPU, and haven't been measured on one. The stills that make jumps quick take up to about 100 MB.
+
 ## The code
 It's all in site/src.
 - **rules/** is the world, and needs no GPU. Start with sheet.stet, and then larva.stet and world.stet, which between them hold most of the claims. turns.stet is only for the proof of a whole tick.
 - **picture/** draws it, starting from picture.stet. There are no image files.
-- **exhibit.stet** decides when wild mothers come, **stage.stet** runs the frames, and **tools.stet** reads the pointer and the keys. The rest is the page.
+- **story/** is a sheet's story. scene.stet is one moment, and decides when wild mothers come. story.stet is what was done and when, reel.stet goes to any moment of that, and link.stet writes it down. telling.stet is only for proofs.
+- **exhibit.stet** carries out a visitor's requests, **stage.stet** runs the frames, and **tools.stet** reads the pointer and the keys. The rest is the page.
 
-The page uses Stet's look, icons, dialog, toasts, tooltips, gestures and zoom buttons. It leaves out `Zoomable` itself, which magnifies markup and takes every drag for panning: here a drag draws, and the shaders redraw the sheet sharply at each scale. It leaves out widgets/shortcuts, which runs a page's commands from anywhere: these keys only steer the sheet while it has the focus, and a stroke lasts as long as Shift is held.
+The page uses Stet's look, icons, dialog, toasts, tooltips, shortcuts, gestures and zoom buttons. It leaves out `Zoomable` itself, which magnifies markup and takes every drag for panning: here a drag draws, and the shaders redraw the sheet sharply at each scale. Its shortcuts are just Undo and Redo, since the other keys only steer the sheet while it has the focus, and a stroke lasts as long as Shift is held. It leaves out extra/undo, where an Undo after a Redo goes back to wherever the slider had been moved, and not to just before the change. It leaves out widgets/range_slider, which has two thumbs.
