@@ -118,6 +118,9 @@ pub fn Exhibit.carry_out(edit self, request: Request) {
     identical(@reel, old @reel)
   }
 
+  // No other request splices the reel, so none brings back a bit that's been eaten.
+  claim request is :wind_to(_) | :undo | :redo | :fresh_sheet or @reel.splices == old @reel.splices
+
   // Winding shows the moment that's asked for. It only changes the story by letting go of a stroke.
   claim if request is :wind_to(tick) {
     @reel.now() == min(tick, old @reel.story.end)
@@ -274,6 +277,7 @@ pub fn Exhibit.step(edit self) {
   // Time takes nothing from a story, and adds to it only at its end.
   claim if @world().seed == old @world().seed {
     @reel.now() == old @reel.now() + 1
+      and @reel.splices == old @reel.splices
       and @reel.story.keeps(old @reel.story, old @reel.story.end)
       and (old @reel.is_at_end() or identical(@reel.story, old @reel.story))
       and identical(@undoable, old @undoable)
