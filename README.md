@@ -28,10 +28,9 @@ The three species are loosely modeled on real ones, and their numbers were chose
 
 Time never inks or replaces a sheet once you've used its slider, Undo or Copy link, or opened it from a link. A fresh sheet begins a new story, and can't be undone. You're asked first once you've added a tunnel or a knot, even if you've since undone it or gone back before it.
 
-The ticket left these open, and the owner may want them otherwise:
-- Opening a link isn't adding to a sheet, so you aren't asked before that sheet goes, until you add to it.
-- No wild mother comes while a sheet shows the ink that it gave itself, and that's part of its story. They come again from the story's end, once it's washed or opened from a link, and after a change that's made before it was inked.
-- The story is in the part of a link after the #, and anything there that can't be read counts as a damaged link. A stroke adds about 14 characters for each move of the pointer, so a link can be too long for some mail and chat programs.
+**A link is short.** A story of up to ten changes, whose strokes add up to 1,000 bits or less, has at most 1,800 characters after the #. That holds however slowly you draw, however often the pointer reports, at any zoom, and by mouse, touch or keyboard. A hand that rests and trembles adds no length to its stroke. A bigger story just has a longer link, and is never refused.
+
+For that, a stroke is simplified as you draw it. The mother still follows your hand, and on open bark her tunnel lies within three bits of where every move of the pointer would have led her. Taps and knots are kept exactly. A link that was copied before strokes were simplified opens the same story as it did.
 
 ## The rules
 The sheet is a grid of 1360 by 800 *bits* of bark. A *gallery* is all that one larva has eaten, or all that the mothers of one nursery have.
@@ -40,6 +39,9 @@ The owner has settled what the spec leaves open:
 - A cornered larva's chamber may be no wider than its tunnel.
 - Where open ways tie for room, the straighter wins, and then left before right.
 - A sheet doesn't outlast a reload, for now, unless you keep its link.
+- Opening a link isn't adding to a sheet, so you aren't asked before that sheet goes, until you add to it.
+- No wild mother comes while a sheet shows the ink that it gave itself, and that's part of its story. They come again from the story's end, once it's washed or opened from a link, and after a change that's made before it was inked.
+- The story is in the part of a link after the #, and anything there that can't be read counts as a damaged link.
 
 **Proved**, for calls that return:
 - **Each bit is eaten at most once.** An eaten bit stays with its gallery through every tick and every act of a story, live or replayed. It only comes back when the slider, Undo or Redo shows another moment, or an empty sheet replaces the whole one. A bite or a chamber changes only the uneaten bark under it, and every gallery is credited with exactly as many bits as it holds.
