@@ -40,6 +40,17 @@ test "a link opens paused at its moment in another browser, unless it's cut shor
   expect cut.clock() == "0:23 of 0:23" and not cut.is_paused() and cut.marks().is_empty()
 }
 
+test "a link that was copied before strokes were simplified opens as it did" {
+  set_time_limit(1200s)
+  talk =
+    Talk("/#story=AQECALAJkBwAVwAAVDMTFkSaWchDAAFFZiYgRJqZw0MBRZpZKkQz88lDAUUz8zNEzQzXQwBGdyOcJQ")
+  wait(1s)
+  expect talk.is_paused() and talk.clock() == "0:20 of 1:00" and talk.census() == "0, 27, 9, 0, 0"
+  talk.tab.focus("Timeline")
+  talk.press("end")
+  expect talk.census() == "0, 0, 9, 0, 27"
+}
+
 test "a link that's pasted over the address opens too" {
   set_time_limit(1200s)
   talk = first_sheet()

@@ -1,13 +1,15 @@
 // A story and a moment of it, written as the part of an address that follows the #. A server never
-// sees that part, so it can be as long as the strokes need. People keep their links, so a new
-// layout needs a new `version`.
+// sees that part, so it can be as long as the strokes need. People keep their links, so a layout
+// that would read one of them differently needs a new `version`.
 import codec
 import crc
 import cursor { Cursor }
 import leb128
 import shading { Vec2, vec2 }
 import ../rules/species { Species }
+import ./moves { Move, pack, unpack }
 import ./scene { Act, Outset, Wait }
+import ./spot { Spot }
 import ./story { Deed, Place, Story }
 
 const prefix = "story="
@@ -23,12 +25,20 @@ pub fn write(place: Place) -> Text {
   var bytes: List<u8> = [version, flag(story.outset.welcomes_wild)], tick = 0
   leb128.put_zigzag(edit bytes, story.outset.seed)
   for count in [story.outset.wait, place.tick, story.end] { leb128.put(edit bytes, u64(count)) }
+  var run = List<Move>()
   for deed in story.deeds {
-    leb128.put(edit bytes, u64(deed.tick - tick))
-    put_act(edit bytes, deed.act)
+    if deed.act is :extend_tunnel(point) and Spot.at(point) is some(to) {
+      run.push(Move { gap: deed.tick - tick, to })
+    } else {
+      put_run(edit bytes, replace(edit run, []))
+      leb128.put(edit bytes, u64(deed.tick - tick))
+      put_act(edit bytes, deed.act)
+    }
+
     tick = deed.tick
   }
 
+  put_run(edit bytes, run)
   bytes.put_le32(crc.crc32(0, bytes))
   prefix + codec.base64_url(bytes)
 }
@@ -53,14 +63,30 @@ fn get_place(edit input: Cursor) -> Place {
 
   var story = Story(Outset { seed, welcomes_wild, wait })
   while not input.is_at_end() {
-    gap = input.varint_size()
-    if gap > end - story.end { fail Damaged {} }
-    story.end_with(Deed { tick: story.end + gap, act: get_act(edit input) })
+    for (gap, act) in get_entry(edit input) {
+      if gap > end - story.end { fail Damaged {} }
+      story.end_with(Deed { tick: story.end + gap, act })
+    }
   }
 
   story.reach(end)
   if tick > story.end { fail Damaged {} }
   Place { story, tick }
+}
+
+// A run of a stroke's moves is one entry. It has no gap of its own, since each move has one.
+fn put_run(edit bytes: List<u8>, run: [Move]) {
+  if run.is_empty() { return }
+  bytes.extend([0, 'S'])
+  cursor.put_length_prefixed(edit bytes, pack(run))
+}
+
+// One act or a run of them, each with the ticks since the one before.
+fn get_entry(edit input: Cursor) -> List<(Size, Act)> {
+  (gap, letter) = (input.varint_size(), input.u8())
+  if (gap, letter) != (0, 'S') { return [(gap, get_act(edit input, letter))] }
+  run = unpack(input.length_prefixed())
+  run.map(move => (move.gap, Act.extend_tunnel(within_reach(move.to.point()))))
 }
 
 fn put_act(edit bytes: List<u8>, act: Act) {
@@ -77,8 +103,8 @@ fn put_act(edit bytes: List<u8>, act: Act) {
   }
 }
 
-fn get_act(edit input: Cursor) -> Act {
-  match input.u8() {
+fn get_act(edit input: Cursor, letter: u8) -> Act {
+  match letter {
     'T' => {
       at = get_point(edit input)
       :start_tunnel(Species.all.get(input.u8()) else fail Damaged {}, at)
@@ -100,7 +126,10 @@ fn put_point(edit bytes: List<u8>, letter: u8, point: Vec2) {
 }
 
 fn get_point(edit input: Cursor) -> Vec2 {
-  point = vec2(F32.from_bits(input.le32()), F32.from_bits(input.le32()))
+  within_reach(vec2(F32.from_bits(input.le32()), F32.from_bits(input.le32())))
+}
+
+fn within_reach(point: Vec2) -> Vec2 {
   if not (point.x.abs() < farthest and point.y.abs() < farthest) { fail Damaged {} }
   point
 }
