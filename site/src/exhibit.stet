@@ -8,6 +8,7 @@ import ./rules/world { World }
 import ./story/reel { Reel }
 import ./story/scene { Act, Outset, Scene, Wait, ticks_per_second, visitors_turn }
 import ./story/story { Place, Story }
+import ./story/stroke { Stroke }
 
 pub type Request =
   | start_tunnel(species: Species, at: Vec2)
@@ -34,20 +35,20 @@ type Inking = bare | print | finale
 data Undone { before: Place, left: Place }
 
 // `is_touched` says whether the visitor has ever added anything to this sheet, and `is_kept`
-// whether they've washed it, magnified it or used its story. `is_holding` says whether their hand
-// is on a stroke, which it isn't on one that's being replayed. `undoable` has the place just before
-// each of their changes.
+// whether they've washed it, magnified it or used its story. `held` is the stroke that their hand
+// is on, which is never one that's being replayed. `undoable` has the place just before each of
+// their changes.
 pub type Exhibit {
   pub readonly reel: Reel,
   pub readonly is_touched: Bool = false,
   pub readonly studied: GalleryId? = none,
   is_kept: Bool = false,
-  is_holding: Bool = false,
+  held: Stroke? = none,
   inking: Inking = :bare,
   undoable: List<Place> = [],
   redoable: List<Undone> = [],
 }
-  claim if @is_holding { @reel.is_at_end() and @redoable.is_empty() }
+  claim if @is_holding() { @reel.is_at_end() and @redoable.is_empty() }
   // An eaten bit stays with its gallery until the reel is spliced or the sheet is replaced. The
   // picture knows those by the count of splices and by the seed.
   claim every method {
@@ -87,6 +88,7 @@ pub fn Exhibit.world(self) -> read World { @reel.scene().world }
 pub fn Exhibit.is_inked(self) -> Bool { @inking is not :bare }
 pub fn Exhibit.can_undo(self) -> Bool { not @undoable.is_empty() }
 pub fn Exhibit.can_redo(self) -> Bool { not @redoable.is_empty() }
+fn Exhibit.is_holding(self) -> Bool { @held is not none }
 
 pub fn Exhibit.carry_out(edit self, request: Request) {
   claim (@world().seed != old @world().seed) == (request is :fresh_sheet)
@@ -126,8 +128,8 @@ pub fn Exhibit.carry_out(edit self, request: Request) {
     @reel.now() == min(tick, old @reel.story.end)
       and @reel.story.end == old @reel.story.end
       and @reel.story.keeps(old @reel.story, old @reel.story.end)
-      and (old @is_holding or identical(@reel.story, old @reel.story))
-      and not @is_holding
+      and (old @is_holding() or identical(@reel.story, old @reel.story))
+      and not @is_holding()
   }
 
   // A change ends the story at this moment and keeps its past. It's the next thing to be undone.
@@ -146,7 +148,7 @@ pub fn Exhibit.carry_out(edit self, request: Request) {
       and @redoable.last() is some(undone)
       and identical(@redoable, old @redoable + [undone])
       and identical(undone.before, before)
-      and (old @is_holding or identical(undone.left, old @reel.place()))
+      and (old @is_holding() or identical(undone.left, old @reel.place()))
   }
 
   claim if request is :redo and old @redoable.last() is some(undone) {
@@ -161,7 +163,7 @@ pub fn Exhibit.carry_out(edit self, request: Request) {
 
   match request {
     :start_tunnel(species, at) => @add(:start_tunnel(species, at))
-    :extend_tunnel(to) => if @is_holding { @record(:extend_tunnel(to)) }
+    :extend_tunnel(to) => @lead(to)
     :finish_tunnel => @let_go()
     :add_knot(at) => @add(:add_knot(at))
     :welcome_wild(are_welcome) => if are_welcome != @scene().welcomes_wild {
@@ -199,13 +201,19 @@ fn Exhibit.change(edit self, act: Act) {
   @reel.record(act)
   @undoable.push(before)
   @redoable.clear()
-  if act is :start_tunnel(_, _) { @is_holding = true }
+  if act is :start_tunnel(_, at) { @held = Stroke(at) }
   @end_unheld_stroke()
 }
 
+fn Exhibit.lead(edit self, hand: Vec2) {
+  if edit @held is some(stroke) and stroke.follow(hand) is some(point) {
+    @record(:extend_tunnel(point))
+  }
+}
+
 fn Exhibit.let_go(edit self) {
-  if not @is_holding { return }
-  @is_holding = false
+  var stroke = @held.take() else return
+  if stroke.catch_up() is some(point) { @record(:extend_tunnel(point)) }
   @end_unheld_stroke()
 }
 
@@ -213,7 +221,7 @@ fn Exhibit.let_go(edit self) {
 fn Exhibit.end_unheld_stroke(edit self) {
   proved require @reel.is_at_end()
 
-  if @world().guided is not none and not @is_holding { @record(:finish_tunnel) }
+  if @world().guided is not none and not @is_holding() { @record(:finish_tunnel) }
 }
 
 fn Exhibit.record(edit self, act: Act) {
@@ -247,7 +255,7 @@ fn Exhibit.redo(edit self) {
 }
 
 fn Exhibit.return_to(edit self, place: Place) {
-  proved require not @is_holding
+  proved require not @is_holding()
 
   noted = @noted_bite()
   @reel.return_to(place)

@@ -1,4 +1,5 @@
-import shading { Vec2, vec2 }
+import math { pi }
+import shading { Vec2, direction, vec2 }
 import ./rules/findings { Finding, examine }
 import ./rules/larva { Stage }
 import ./rules/mother { Mother }
@@ -143,6 +144,71 @@ test "a stroke that gives a few eggs is left at that" {
   exhibit.carry_out(:finish_tunnel)
   exhibit.run(20)
   expect exhibit.arms().map(arm => arm.at) == [vec2(1121, 450)] and exhibit.eggs_laid() == eggs
+}
+
+// `?sheet=1`, wound back to 0:00, with wild beetles then switched off.
+pub fn bare_sheet() -> Exhibit {
+  var exhibit = Exhibit.opening(1)
+  exhibit.go_to(0)
+  exhibit.carry_out(:welcome_wild(false))
+  exhibit
+}
+
+// Moves the hand along a path, which goes from 0 to 1, while the sheet plays.
+pub fn move_hand(
+  edit exhibit: Exhibit,
+  seconds: Int,
+  path: fn(F32) -> Vec2,
+  reports_a_tick: Int = 1,
+) {
+  reports = seconds * 60 * reports_a_tick
+  for report in 0..reports {
+    if report % reports_a_tick == 0 { exhibit.step() }
+    exhibit.carry_out(:extend_tunnel(path(F32(report + 1) / F32(reports))))
+  }
+}
+
+test "a mother follows a hand that's still moving, and stops just short of where it's lifted" {
+  var exhibit = bare_sheet()
+  exhibit.carry_out(:start_tunnel(:elm, vec2(1100, 450)))
+  move_hand(edit exhibit, 5, along => vec2(1100 - 50 * along, 450))
+  expect (exhibit.arms()[0].at - vec2(1055, 450)).length() <= 3
+  move_hand(edit exhibit, 5, along => vec2(1050 - 50 * along, 450))
+  exhibit.carry_out(:finish_tunnel)
+  exhibit.run(5)
+  expect exhibit.arms().map(arm => arm.at) == [vec2(1004, 450)]
+}
+
+test "a mother follows a hand round a half circle" {
+  var exhibit = bare_sheet()
+  exhibit.carry_out(:start_tunnel(:elm, vec2(660, 400)))
+  move_hand(edit exhibit, 6, along => vec2(600, 400) + direction(along * pi) * 60)
+  exhibit.carry_out(:finish_tunnel)
+  exhibit.run(5)
+  [mother] = exhibit.arms() else panic("she has gone her own way")
+  expect mother.trail.all(at => 57 <= (at - vec2(600, 400)).length() <= 63)
+  expect mother.has_stopped() and (mother.at - vec2(540, 405)).length() <= 3
+}
+
+test "a short stroke that's drawn slowly still gets its eggs" {
+  var exhibit = bare_sheet()
+  (species, length) = (each(Species.all), F32(each(5, 6, 7, 12, 18)))
+  exhibit.carry_out(:start_tunnel(species, vec2(1100, 450)))
+  move_hand(edit exhibit, 2, along => vec2(1100 + length * along, 450))
+  exhibit.carry_out(:finish_tunnel)
+  exhibit.run(9)
+  expect exhibit.eggs_laid() >= 30
+}
+
+test "however a stroke is let go, she bores the last bits of it" {
+  var exhibit = holding_stroke(:elm, vec2(1100, 450), vec2(1050, 450))
+  exhibit.carry_out(:extend_tunnel(vec2(1048, 450)))
+  exhibit.run(3)
+  expect exhibit.arms()[0].at == vec2(1054, 450)
+  exhibit.carry_out(each(Request.finish_tunnel, Request.wind_to(1500), Request.undo))
+  exhibit.carry_out(:redo)
+  exhibit.run(3)
+  expect exhibit.arms()[0].at == vec2(1052, 450)
 }
 
 test "a tap gives a whole nursery" {

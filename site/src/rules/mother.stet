@@ -15,7 +15,7 @@ pub const boring_ticks = 2
 const swerves: List<F32> = [0.0, 0.35, -0.35, 0.7, -0.7, 1.05, -1.05]
 
 // She has reached a point of her route once she's this near it.
-const near_enough: F32 = 5
+pub const near_enough: F32 = 5
 
 // She lays this many bits behind her head, so her own eggs aren't in her way at a corner.
 const body_length = 12
@@ -109,6 +109,13 @@ pub fn Mother.bore(edit self, edit sheet: Sheet) -> Larva? {
 }
 
 fn Mother.has_reached(self, point: Vec2) -> Bool { (point - @at).length() < near_enough }
+
+// Where a mother who's led to a point comes to a halt, if nothing is in her way.
+pub fn halt_for(from: Vec2, point: Vec2) -> Vec2 {
+  var at = from
+  while (point - at).length() >= near_enough { at += direction(angle_of(point - at)) }
+  at
+}
 
 fn Mother.advance(edit self, edit sheet: Sheet, goal: Vec2) -> Bool {
   claim carries_on(old sheet, sheet)

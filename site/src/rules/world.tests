@@ -1,7 +1,7 @@
 import shading { direction, vec2 }
 
 // A rectangle of bark with no knots.
-fn plain_world() -> World {
+pub fn plain_world() -> World {
   World { seed: 0, outline: Outline(0), sheet: Sheet((_, _) => true) }
 }
 

@@ -27,6 +27,7 @@ data Telling { deeds: List<Deed> = [], now: Size = 0, end: Size = 0 }
 data Model {
   telling: Telling = Telling {},
   is_holding: Bool = false,
+  hand: Spot = 0,
   undoable: List<Telling> = [],
   redoable: List<(Telling, Telling)> = [],
 }
@@ -74,10 +75,16 @@ fn take_step(edit exhibit: Exhibit, edit model: Model, step: Step) {
     :press(spot) => {
       exhibit.carry_out(:start_tunnel(:spruce, point(spot))) catch _ { return }
       model.change(:start_tunnel(:spruce, point(spot)))
+      model.hand = spot
     }
     :drag(spot) => {
       exhibit.carry_out(:extend_tunnel(point(spot)))
-      if model.is_holding { model.telling.add(:extend_tunnel(point(spot))) }
+
+      // A hand that rests adds nothing. One that moves along this line is kept, half a bit further.
+      if not model.is_holding or spot == model.hand { return }
+      further = vec2(if spot > model.hand { -0.5 } else { 0.5 }, 0)
+      model.telling.add(:extend_tunnel(point(spot) + further))
+      model.hand = spot
     }
     :lift => {
       exhibit.carry_out(:finish_tunnel)
