@@ -40,6 +40,52 @@ test "a link opens paused at its moment in another browser, unless it's cut shor
   expect cut.clock() == "0:23 of 0:23" and not cut.is_paused() and cut.marks().is_empty()
 }
 
+type Device = mouse | finger | keys
+
+// Draws 240 pixels to the right, from the middle of the window, in many small moves.
+fn draw_slowly(talk: Talk, device: Device) {
+  (tab, sheet) = (copy talk.tab, css("canvas"))
+  match device {
+    :mouse => {
+      tab.point_at(sheet, 688.0, 456.0)
+      tab.pointer_down()
+      for k in 1..=120 { tab.point_at(sheet, F64(688 + 2 * k), F64(456 + k % 2)) }
+      tab.pointer_up()
+    }
+    :finger => {
+      tab.finger_down(sheet, 688.0, 456.0)
+      for k in 1..=120 { tab.finger_move(sheet, F64(688 + 2 * k), F64(456 + k % 2)) }
+      tab.finger_up()
+    }
+    :keys => {
+      tab.focus(sheet)
+      tab.key_down("shift")
+      for _ in 0..30 { tab.press("right") }
+      tab.key_up("shift")
+    }
+  }
+}
+
+test "a magnified stroke has a short link, by mouse, finger or keys, which opens the same nursery" {
+  set_time_limit(1200s)
+  device = each(Device.all)
+  mine = Talk("/?sheet=1", has_touch: device is :finger)
+  mine.go_to(0)
+  mine.click("Wild beetles")
+  for _ in 0..2 { mine.click("Zoom in") }
+  draw_slowly(mine, device)
+  mine.play_for(25)
+  (census, path) = (mine.census(), copy_path(mine))
+
+  // At four pixels a bit she bores 56 bits, which is room for 14 eggs.
+  expect census == "0, 0, 0, 14, 0" and path.size < 110
+  mine.tab.close()
+
+  theirs = Talk(path, browser: "theirs")
+  wait(1s)
+  expect theirs.census() == census and theirs.marks() == ["Tunnel at 0:00"]
+}
+
 test "a link that was copied before strokes were simplified opens as it did" {
   set_time_limit(1200s)
   talk =

@@ -7,7 +7,7 @@ import ../rules/species { Species }
 import ../rules/world { World, plain_world }
 
 // What's kept of a whole stroke, whose first point is where it begins.
-fn simplified(points: [Vec2]) -> List<Vec2> {
+pub fn simplified(points: [Vec2]) -> List<Vec2> {
   var stroke = Stroke(points[0]), kept: List<Vec2> = [points[0]]
   for hand in points[1..] {
     if stroke.follow(hand) is some(point) { kept.push(point) }
@@ -44,21 +44,21 @@ pub data Hand { seed: u32, speed: Level, curl: Level, tremble: Level, pixel: Lev
 
 // The pointer's reports along a stroke that's at most this long, and never turns further than
 // `widest` from its first heading. It trembles where it rests, and that adds no length.
-pub fn Hand.reports(self, start: Vec2, length: F32, widest: F32) -> List<Vec2> {
-  var dice = random.new(Int(@seed)), at = start, turned: F32 = 0, left = length
+pub fn reports(hand: Hand, start: Vec2, length: F32, widest: F32) -> List<Vec2> {
+  var dice = random.new(Int(hand.seed)), at = start, turned: F32 = 0, left = length
   var points: List<Vec2> = [start], last = start
-  (heading, stride) = (F32(dice.float()) * tau, F32(1 << @speed) / 16)
+  (heading, stride) = (F32(dice.float()) * tau, F32(1 << hand.speed) / 16)
   loop {
-    turned = (turned + sway(edit dice) * F32(@curl) / 8 * stride.sqrt()).clamp(-widest, widest)
+    turned = (turned + sway(edit dice) * F32(hand.curl) / 8 * stride.sqrt()).clamp(-widest, widest)
     at += direction(heading + turned) * stride
-    pixel = F32(@pixel) / 2
-    point = if @pixel == 0 { at } else { (at / pixel).map(x => x.round()) * pixel }
+    pixel = F32(hand.pixel) / 2
+    point = if hand.pixel == 0 { at } else { (at / pixel).map(x => x.round()) * pixel }
     left -= (point - last).length()
     if left < 0 { return points }
     points.push(point)
     last = point
     for _ in 0..dice.below(3) {
-      points.push(point + vec2(sway(edit dice), sway(edit dice)) * F32(@tremble) / 8)
+      points.push(point + vec2(sway(edit dice), sway(edit dice)) * F32(hand.tremble) * 3 / 8)
     }
   }
 }
@@ -71,7 +71,7 @@ test "on open bark, her tunnel is within three bits of the one that every report
   set_time_limit(120s)
 
   // A stroke that turned further could lead her into her own eggs.
-  points = hand.reports(vec2(680.3, 400.7), 200, 0.6)
+  points = reports(hand, vec2(680.3, 400.7), 200, 0.6)
   (was, now) = (tunnel(points), tunnel(simplified(points)))
   expect lies_near(was, now) and lies_near(now, was)
   expect (was[was.size - 1] - now[now.size - 1]).length() < 1
@@ -80,7 +80,7 @@ test "on open bark, her tunnel is within three bits of the one that every report
 test "however a hand loops and doubles back, she's never led three bits from where it leads" (
   hand: Hand,
 ) {
-  points = hand.reports(vec2(680.3, 400.7), 500, 100)
+  points = reports(hand, vec2(680.3, 400.7), 500, 100)
   var stroke = Stroke(points[0]), at = points[0]
   for k, ideal in halts(points) {
     if stroke.follow(points[k]) is some(point) { at = halt_for(at, point) }
@@ -90,7 +90,7 @@ test "however a hand loops and doubles back, she's never led three bits from whe
 
 test "a mother halts just where she's expected to" (hand: Hand) {
   set_time_limit(120s)
-  points = hand.reports(vec2(680.3, 400.7), 15, 100)
+  points = reports(hand, vec2(680.3, 400.7), 15, 100)
   expect tunnel(points).last() == halts(points).last()
 }
 
