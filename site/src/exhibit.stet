@@ -123,6 +123,13 @@ pub fn Exhibit.carry_out(edit self, request: Request) {
   // No other request splices the reel, so none brings back a bit that's been eaten.
   claim request is :wind_to(_) | :undo | :redo | :fresh_sheet or @reel.splices == old @reel.splices
 
+  // A stroke is simplified as it's drawn, and never afterward, so what's been bored stays as it is.
+  claim if request is :extend_tunnel(_) | :finish_tunnel {
+    @reel.now() == old @reel.now()
+      and @reel.story.keeps(old @reel.story, old @reel.story.end)
+      and (old @is_holding() or identical(@reel, old @reel))
+  }
+
   // Winding shows the moment that's asked for. It only changes the story by letting go of a stroke.
   claim if request is :wind_to(tick) {
     @reel.now() == min(tick, old @reel.story.end)
