@@ -28,9 +28,16 @@ The three species are loosely modeled on real ones, and their numbers were chose
 
 Time never inks or replaces a sheet once you've used its slider, Undo or Copy link, or opened it from a link. A fresh sheet begins a new story, and can't be undone. You're asked first once you've added a tunnel or a knot, even if you've since undone it or gone back before it.
 
-**A link is short.** A story of up to ten changes, whose strokes add up to 1,000 bits or less, has at most 1,800 characters after the #. That holds however slowly you draw, however often the pointer reports, at any zoom, and by mouse, touch or keyboard. A hand that rests and trembles adds no length to its stroke. A bigger story just has a longer link, and is never refused.
+**A link is short.** A story of up to ten changes, whose strokes add up to 1,000 bits or less, has at most 1,800 characters after the #. That holds however slowly you draw, however often the pointer reports, at any zoom, and by mouse, touch or keyboard, up to the bounds below. A hand that rests and trembles adds no length to its stroke. A bigger story just has a longer link, and is never refused.
 
 For that, a stroke is simplified as you draw it. The mother still follows your hand, and on open bark her tunnel lies within three bits of where every move of the pointer would have led her. Taps and knots are kept exactly. A link that was copied before strokes were simplified opens the same story as it did.
+
+The ticket for short links left these open, and the owner may want them otherwise:
+- **An old link's strokes stay long,** even when it's copied afresh. Simplifying them would send the larvae other ways, and a link has to give back the story on show. Draw such a talk again for a short link.
+- **Slowly** means up to twelve hours of the sheet's time with a stroke held, in all. A link has to say when the hand moved, so each doubling of that adds about 55 characters. Pauses don't count, and the waits between strokes may last a year.
+- **A tremble** is up to three bits each way. One that's much wider drags the mother about, and counts as drawing.
+- **Her own eggs aren't open bark.** Where a loop or a hairpin runs her into them, half a bit can decide whether she gets past, so she may stop elsewhere than she would have.
+- **After a short stroke** she may set out on her own shape a few ticks sooner or later than she would have. That shape is drawn by chance at the tick, so it may lie another way.
 
 ## The rules
 The sheet is a grid of 1360 by 800 *bits* of bark. A *gallery* is all that one larva has eaten, or all that the mothers of one nursery have.
@@ -58,7 +65,7 @@ The owner has settled what the spec leaves open:
 - **A visitor's sheet stays.** Once a request for a tunnel or a knot has succeeded, only the request for a fresh sheet replaces that one. The same goes for a request to wash it, wind it, undo, redo or copy its link, for a report that it's magnified, and for a sheet that's made from a link's story, and time never changes whether such a sheet is inked. Nor does time replace one that a visitor has inked or is studying. Which requests begin and end inking and studying is only tested, and so is that the page reports a magnified sheet.
 - **A visitor gets their turn.** Beginning a tunnel or adding a knot starts a wait that no request shortens, except by showing another moment. No wild mother sets out until it's over, or while they're switched off. That it lasts 45 seconds is only tested.
 - **A moment of a story is always the same.** The sheet and creatures on show are just those that the story gives when it's told from bare bark up to that tick, whether they were reached live, by the slider, by replay, or by Undo or Redo. So the rules above hold along every story. That a link gives back the story that it was made from is only tested.
-- **Only a change drops a future.** A refused request changes nothing, and looking, zooming, inking, washing and copying a link leave the story and its moment alone. Time adds to a story only at its end. Winding shows the moment that's asked for, and leaves the story as it was unless a stroke is held. A change ends the story at that moment, and keeps all that was done until then. That the right act is recorded, and that a stroke is let go, is only tested.
+- **Only a change drops a future.** A refused request changes nothing, and looking, zooming, inking, washing and copying a link leave the story and its moment alone. Time adds to a story only at its end, and drawing or letting go of a stroke keeps all that's in it. Winding shows the moment that's asked for, and leaves the story as it was unless a stroke is held. A change ends the story at that moment, and keeps all that was done until then. That the right act is recorded, and that a stroke is let go, is only tested.
 - **Undo returns to the story and the moment just before the latest change** that hasn't been undone, and Redo to those that Undo left, until another change is made. What Redo brings back of a stroke that was held is only tested.
 
 These proofs reach as far as the `Exhibit`. The frame loop that holds it, and the controls that send it requests, are only tested.
@@ -70,7 +77,9 @@ These proofs reach as far as the `Exhibit`. The frame loop that holds it, and th
 - The only bits that can't be eaten are the knots and what lies beyond the sheet's edge.
 - That wild mothers do come, and when a full sheet is inked and replaced.
 - The exhibit agrees with a plain model of stories, strokes, Undo and Redo, on generated steps. A note stays on its own gallery or closes.
-- Any story reads back from its link. A link is refused wherever it's cut, and whichever character is changed or lost. It's proved only that reading one never panics.
+- Any story reads back from its link. A link is refused wherever it's cut, and whichever character is changed or lost. It's proved only that reading one never panics, and that a point is only packed if it needs no rounding.
+- A link's length, for the ticket's talk and for generated hands that are slow, quick, jerky or trembling. The talk takes about 1,000 characters, and the worst story that was found, drawn over twelve hours, about 1,750. Links that were copied earlier open as they did.
+- A simplified stroke's tunnel is within three bits of the one that every move gives, a straight stroke is as many steps long, and a shaky tap is exactly the same.
 - The slider, its clock and marks, the census, the switch, the picture and a print follow the moment on show, and Undo and Redo follow their keys.
 - No control covers the unmagnified sheet or is alone on a row, at some 70 window sizes, with and without a touch screen.
 - No window mirrors or stretches the sheet. The keyboard can use every tool, and the browser asks before it leaves a visitor's sheet.
@@ -87,7 +96,7 @@ Jumps were timed by hand, in five-minute stories. Working out a moment takes und
 It's all in site/src.
 - **rules/** is the world, and needs no GPU. Start with sheet.stet, and then larva.stet and world.stet, which between them hold most of the claims. turns.stet is only for the proof of a whole tick.
 - **picture/** draws it, starting from picture.stet. There are no image files.
-- **story/** is a sheet's story. scene.stet is one moment, and decides when wild mothers come. story.stet is what was done and when, reel.stet goes to any moment of that, and link.stet writes it down. telling.stet is only for proofs.
+- **story/** is a sheet's story. scene.stet is one moment, and decides when wild mothers come. story.stet is what was done and when, reel.stet goes to any moment of that, and link.stet writes it down. stroke.stet chooses which points of a stroke to keep, and moves.stet packs them for a link. telling.stet is only for proofs.
 - **exhibit.stet** carries out a visitor's requests, **stage.stet** runs the frames, and **tools.stet** reads the pointer and the keys. The rest is the page.
 
 The page uses Stet's look, icons, dialog, toasts, tooltips, shortcuts, gestures and zoom buttons. It leaves out `Zoomable` itself, which magnifies markup and takes every drag for panning: here a drag draws, and the shaders redraw the sheet sharply at each scale. Its shortcuts are just Undo and Redo, since the other keys only steer the sheet while it has the focus, and a stroke lasts as long as Shift is held. It leaves out extra/undo, where an Undo after a Redo goes back to wherever the slider had been moved, and not to just before the change. It leaves out widgets/range_slider, which has two thumbs.
