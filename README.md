@@ -50,25 +50,25 @@ The owner has settled what the spec leaves open:
 - No wild mother comes while a sheet shows the ink that it gave itself, and that's part of its story. They come again from the story's end, once it's washed or opened from a link, and after a change that's made before it was inked.
 - The story is in the part of a link after the #, and anything there that can't be read counts as a damaged link.
 
-**Proved**, for calls that return:
-- **Each bit is eaten at most once.** An eaten bit stays with its gallery through every tick and every act of a story, live or replayed. It only comes back when the slider, Undo or Redo shows another moment, or an empty sheet replaces the whole one. A bite or a chamber changes only the uneaten bark under it, and every gallery is credited with exactly as many bits as it holds.
+**Proved.** These rules hold of the sheet and its story, as long as the program doesn't crash or hang. The proofs begin once a request has reached the sheet (the `Exhibit` in the code). That a click, a key or a stroke sends the right request, and that the page shows the result, is only tested.
+- **Each bit is eaten at most once.** An eaten bit stays with its gallery, whatever happens next, live or replayed. It only comes back when the slider, Undo or Redo shows another moment, or an empty sheet replaces the whole one. A bite or a chamber changes only the uneaten bark under it, and every gallery is credited with exactly as many bits as it holds.
 - **A wall always remains.** At least two uneaten bits stand between any two galleries. That goes for a mother and her own eggs too, which she seals off as real ones do.
-- **A larva turns toward the most room that it senses.** It has seven ways to turn. A way is *open* if its bite would hold some fresh bark, and nothing that's hard, another's or part of another's wall. In a tick, a larva's gallery gains at most one disc, and nothing else ever adds to it. If that's a bite, it's the bite along an open way that no other open way beats for room.
+- **A larva turns toward the most room that it senses.** It has seven ways to turn. A way is *open* if its bite would hold some fresh bark, and nothing that's hard, another's or part of another's wall. Each bite goes along an open way, and no other open way has more room. In a tick, which is a sixtieth of a second, its gallery gains at most one bite or chamber, and nothing else ever adds to it.
   - The room along a way is a weighted sum of 13 feelers, the same on the left as on the right. If every feeler on one side finds more bark than its twin, a turn to that side has more room than the same turn to the other.
   - The bark's fibers nudge a larva's head between bites, by less than its gentlest turn, so it always ends up turned to the side that it chose. That leaves out a larva that has gone round 1,500 times.
   - The proof takes the feelers' readings as given. That each is the unbroken bark along its own line is only tested, and so is where each way's bite lies.
-- **Only the crowded end early.** A larva is crowded out only if it has no open way and hasn't eaten its fill, toward which every bit of its tunnel counts. A well-fed one that's cornered gets a chamber, though that may be no wider than its tunnel.
+- **Only the crowded end early.** A larva is crowded out only if it has no open way and hasn't eaten its fill. Every bit of its tunnel counts as food. A well-fed one that's cornered gets a chamber, though that may be no wider than its tunnel.
 - **A chamber comes only after a full meal.** No gallery has a chamber until its tunnel has eaten the required amount, and no larva becomes a pupa or a beetle without having eaten all that its species needs.
-- **The discs that the picture is drawn from are true to the grid.** A gallery's bites and chamber cover exactly the bits that it holds, and they're only ever added to. A knot is accepted just if it's all on uneaten bark, and none of it is ever eaten.
-- **A mother skips no part of her route.** As she bores, she takes its points in order, and is only done with one when she's beside it. That she heads for it, and that this means within five bits, is only tested.
-- **A short stroke isn't the end of a nursery.** After a tick, a mother who has bored all of a finished stroke has an egg, is blocked or has set out on her own shape. Time never sends on one who has laid, is blocked or is still being led, and never lengthens the route of one who has set out already. That she then bores that shape and lays along it is only tested.
-- **A visitor's sheet stays.** Once a request for a tunnel or a knot has succeeded, only the request for a fresh sheet replaces that one. The same goes for a request to wash it, wind it, undo, redo or copy its link, for a report that it's magnified, and for a sheet that's made from a link's story, and time never changes whether such a sheet is inked. Nor does time replace one that a visitor has inked or is studying. Which requests begin and end inking and studying is only tested, and so is that the page reports a magnified sheet.
-- **A visitor gets their turn.** Beginning a tunnel or adding a knot starts a wait that no request shortens, except by showing another moment. No wild mother sets out until it's over, or while they're switched off. That it lasts 45 seconds is only tested.
-- **A moment of a story is always the same.** The sheet and creatures on show are just those that the story gives when it's told from bare bark up to that tick, whether they were reached live, by the slider, by replay, or by Undo or Redo. So the rules above hold along every story. That a link gives back the story that it was made from is only tested.
-- **Only a change drops a future.** A refused request changes nothing, and looking, zooming, inking, washing and copying a link leave the story and its moment alone. Time adds to a story only at its end, and drawing or letting go of a stroke keeps all that's in it. Winding shows the moment that's asked for, and leaves the story as it was unless a stroke is held. A change ends the story at that moment, and keeps all that was done until then. That the right act is recorded, and that a stroke is let go, is only tested.
+- **A gallery's shape is just what it has eaten.** Its round bites and chamber cover exactly the bits that it holds, and are only ever added to. The picture is drawn from those discs, and that part is only tested.
+- **A knot is never eaten,** and is only put where all of it is on uneaten bark.
+- **A mother skips no part of her route.** As she bores, she takes its points in order, and is only done with one when she's beside it. Her route is your stroke after it's been simplified, and it's only tested that the two are alike. So is that she heads for each point, and that beside means within five bits.
+- **A short stroke isn't the end of a nursery.** A mother who has bored all of a finished stroke has an egg, is blocked or sets out on her own shape. Time never sends her on if she has laid, is blocked, is still being led or has set out once already. That letting go finishes a stroke, and that she then bores her shape and lays along it, is only tested.
+- **Your sheet stays.** Time never inks, washes or replaces a sheet once you've added a tunnel or a knot, washed it, magnified it, or used its slider, Undo, Redo or Copy link, or if it was opened from a link. Only Fresh sheet replaces it. Nor does time replace a sheet that you've inked yourself, or while a field note is open. That Ink does ink it, and that Look opens a note, is only tested.
+- **You get your turn.** Beginning a tunnel or adding a knot starts a wait, which nothing that you do shortens, except going to another moment. No wild mother sets out until it's over, or while they're switched off. That the wait lasts 45 seconds, and that the switch does turn them off and on, is only tested.
+- **A moment of a story is always the same.** It has the same sheet and creatures whether you reach it live, by the slider, by replay, or by Undo or Redo. So the rules above hold along every story. That a link gives back the story that it was made from is only tested.
+- **Going back and looking around lose nothing of a story.** The slider shows the moment that you ask for, and leaves the story as it was, apart from letting go of a stroke that you're holding. Looking, zooming, inking, washing, copying a link and a refused tunnel or knot leave the story and its moment alone.
+- **A change keeps its past.** It ends the story at that moment, and keeps all that was done until then. Drawing, letting go and the passing of time only add to a story. That what's added is what you did is only tested.
 - **Undo returns to the story and the moment just before the latest change** that hasn't been undone, and Redo to those that Undo left, until another change is made. What Redo brings back of a stroke that was held is only tested.
-
-These proofs reach as far as the `Exhibit`. The frame loop that holds it, and the controls that send it requests, are only tested.
 
 **Only tested:**
 - What the feelers find and where each way's bite lies, against plain trigonometry. All seven ways get taken, a tie goes to the straighter and then to the left, and tunnels bend away from siblings and knots.
@@ -77,7 +77,7 @@ These proofs reach as far as the `Exhibit`. The frame loop that holds it, and th
 - The only bits that can't be eaten are the knots and what lies beyond the sheet's edge.
 - That wild mothers do come, and when a full sheet is inked and replaced.
 - The exhibit agrees with a plain model of stories, strokes, Undo and Redo, on generated steps. A note stays on its own gallery or closes.
-- Any story reads back from its link. A link is refused wherever it's cut, and whichever character is changed or lost. It's proved only that reading one never panics, and that a point is only packed if it needs no rounding.
+- Any story reads back from its link. A link is refused wherever it's cut, and whichever character is changed or lost. All that's proved of links is that decoding one never crashes, and that the check on whether a point can be packed passes none that would need rounding.
 - A link's length, for the ticket's talk and for generated hands that are slow, quick, jerky or trembling. The talk takes about 1,000 characters, and the worst story that was found, drawn over twelve hours, about 1,750. Links that were copied earlier open as they did.
 - A simplified stroke's tunnel is within three bits of the one that every move gives, a straight stroke is as many steps long, and a shaky tap is exactly the same.
 - The slider, its clock and marks, the census, the switch, the picture and a print follow the moment on show, and Undo and Redo follow their keys.
