@@ -37,3 +37,33 @@ README.md names the first four.
 - Short straight strokes, corners, arcs and hairpins, against the same strokes with every point kept. None of the 3,000 short strokes in bug 2 was left without an egg.
 
 I didn't try a real GPU or another browser, and I didn't check the picture or a print.
+
+## 2027-01-08, of 6b182e6
+The code is the same as in the review above, so I looked where that didn't: the picture, prints, fingers, odd addresses and a sheet that's left alone. I found two more bugs, and neither loses a story. All of it was in headless Chromium, on its software GPU, or by `stet eval`.
+
+### Bugs, worst first
+**1. If the GPU is lost while a print is being saved, Save a print never works again, and nothing says so.**
+- **Input:** open `?sheet=1`, pause, and tap Elm at (1100, 450). Press Save a print, and lose the GPU half a second later (DevTools' `Browser.crashGpuProcess`). Wait until the picture is back, and press Save a print again.
+- **Right answer:** the first press gives the PNG or "The print couldn't be saved", and the second gives the PNG. README.md says that the button downloads the woodcut, and the rest of the page recovers.
+- **What it did:** no file and no message, for either press, or for a third on a fresh sheet. Only a reload brought it back, and that loses the sheet unless its link was copied.
+- It happened four times out of four, with the loss from a quarter of a second to two seconds after the press. A loss that's over before the first press does no harm. `tab.lose_gpu()` straight after `tab.click` comes too late, since the print is saved by then.
+
+**2. The hint and the census can hardly be read on a sheet that's inked and magnified.**
+- **Input:** open `/#story=AQECAOBd4F02V4i7`, which is the first sheet at 3:20. Press Ink, and zoom in to about three times at 360 by 640, or two at 1376 by 952.
+- **Right answer:** a heading that can be read, as it can over magnified bark. A ranger who zooms in on the woodcut still needs the counts.
+- **What it did:** it drew nearly black words straight over the black ink and white galleries, with only a faint glow. At 360 by 640, the hint and most of the census's labels were lost in the pattern.
+
+### For the owner to decide
+- **A slow hand's mother is cut off by her own larvae.** On a bare sheet in a Hurry, draw Elm steadily from (1100, 450) to (900, 450) in 13 seconds, or in 52 with Play. They overtake her and she stops about halfway, with 26 eggs. Drawn in 7 seconds in a Hurry, she lays 61. It begins at about four bits to a second of the sheet's time, which in a Hurry at full zoom is some 130 pixels a second in a 1376 by 952 window. README.md says that she stops at what she can't pass, but only warns of loops and hairpins.
+- **In the woodcut, galleries that reach the sheet's edge run into its pale outline.** In a print of the link in bug 2, that joins 21 galleries in one patch of bare paper, and 6 in another. No other two of its 863 galleries touch.
+- **Two slips of the hand begin a tunnel:** a pinch whose first finger slides 12 pixels before the second lands (8 is safe), and a double click on Peel another, whose second click falls on the new sheet.
+
+### Tried, with nothing wrong
+- A story with a knot and a tunnel added in the past gave the same print, byte for byte, live, after Undo and Redo, and from its link in another browser. After Undo, it gave the same as a link to the story before.
+- Forty sheets that were left alone were each inked, between 2:49 and 4:59, and then replaced. One was also followed in the browser.
+- `?sheet=` with negative, largest, too large and unreadable numbers, each followed by Fresh sheet and a link. Broken escapes after the #.
+- Eggs on both sides, at 24 angles for each species. Some 240 random taps for each all gave eggs, and no rest of 5 to 30 seconds in a straight stroke blocked her. A nursery's note agreed with the census at seven moments.
+- A cancelled touch on the sheet and on the slider, a two-finger tap, turning a phone in mid-stroke, the right button in mid-stroke, and letting go over the toolbar. Undo's keys under a dialog, with Caps Lock and on a Russian keyboard. Back and Forward.
+- A sheet crammed with 2,843 larvae hurried along at 57 frames a second, with drawing off. The slowest thing was an Undo to the end of an eight-hour story, which held the page for 8 seconds.
+
+I didn't try a real GPU, a real phone or another browser.
