@@ -1,5 +1,5 @@
 import test_tabs { css, wait }
-import ./talk { Talk, elm_talk, first_sheet, frame }
+import ./talk { Talk, elm_talk, first_sheet, frame, knotted_talk, talk_link }
 
 with test_tabs
 
@@ -88,8 +88,7 @@ test "a magnified stroke has a short link, by mouse, finger or keys, which opens
 
 test "a link that was copied before strokes were simplified opens as it did" {
   set_time_limit(1200s)
-  talk =
-    Talk("/#story=AQECALAJkBwAVwAAVDMTFkSaWchDAAFFZiYgRJqZw0MBRZpZKkQz88lDAUUz8zNEzQzXQwBGdyOcJQ")
+  talk = Talk(talk_link)
   wait(1s)
   expect talk.is_paused() and talk.clock() == "0:20 of 1:00" and talk.census() == "0, 27, 9, 0, 0"
   talk.tab.focus("Timeline")
@@ -107,6 +106,43 @@ test "a link that's pasted over the address opens too" {
   talk.tab.visit(path)
   wait(1s)
   expect talk.clock() == "0:10 of 0:24" and talk.census() == "9, 44, 2, 0, 0"
+}
+
+fn expect_talk_afresh(talk: Talk) {
+  wait(1s)
+  expect talk.clock() == "0:20 of 1:00" and talk.is_paused()
+  expect talk.census() == "0, 27, 9, 0, 0" and talk.marks() == ["Tunnel at 0:00"]
+  for button in ["Undo", "Redo", "Zoom out"] { expect talk.tab.is_disabled(button) }
+  expect talk.tab.is_visible("Ink")
+}
+
+test "a link opens again in its own tab, after asking about a knot" {
+  set_time_limit(1200s)
+  talk = knotted_talk()
+  talk.tab.visit(talk_link)
+  expect_talk_afresh(talk)
+  expect talk.tab.browser_messages() == ["Leave site?"]
+}
+
+test "a link opens again unasked, by a reload, or after Fresh sheet or End" {
+  set_time_limit(1200s)
+  talk = Talk(talk_link)
+  talk.tab.reload()
+  expect_talk_afresh(talk)
+
+  talk.click("Fresh sheet")
+  talk.tab.visit(talk_link)
+  expect_talk_afresh(talk)
+
+  for is_reloaded in [false, true] {
+    talk.tab.focus("Timeline")
+    talk.press("end")
+    expect talk.clock() == "1:00 of 1:00"
+    if is_reloaded { talk.tab.reload() } else { talk.tab.visit(talk_link) }
+    expect_talk_afresh(talk)
+  }
+
+  expect talk.tab.browser_messages().is_empty()
 }
 
 test "time never inks a sheet whose link was copied, or that was opened by it" {

@@ -4,6 +4,10 @@ import test_tabs { BrowserTab, css, open_blank_tab, wait }
 // A frame is a quarter of a second, or a whole one in a hurry.
 pub const frame = 250ms
 
+// It opens at "0:20 of 1:00", with one tunnel.
+pub const talk_link =
+  "/#story=AQECALAJkBwAVwAAVDMTFkSaWchDAAFFZiYgRJqZw0MBRZpZKkQz88lDAUUz8zNEzQzXQwBGdyOcJQ"
+
 pub data Talk { tab: BrowserTab }
 
 pub fn Talk.new(address: Str, browser: Str = "tab", has_touch: Bool = false) -> Talk {
@@ -33,6 +37,15 @@ pub fn elm_talk() -> Talk {
   talk.play_for(6)
   talk.tap(1100, 450)
   talk.play_for(50)
+  talk
+}
+
+// The talk link's sheet, with a knot that cuts its story short.
+pub fn knotted_talk() -> Talk {
+  talk = Talk(talk_link)
+  talk.click("Knot")
+  talk.tap(1100, 450)
+  expect talk.clock() == "0:20 of 0:20" and talk.marks().size == 2
   talk
 }
 
