@@ -145,6 +145,28 @@ test "a link opens again unasked, by a reload, or after Fresh sheet or End" {
   expect talk.tab.browser_messages().is_empty()
 }
 
+test "whichever control was used last, and wherever a link is gone to from, it opens afresh" {
+  set_time_limit(1200s)
+  talk = Talk(talk_link)
+  for control in ["Play", "Hurry", "Timeline", "Wild beetles", "Ink", "Zoom in", "Copy link"] {
+    talk.click(control)
+    talk.tab.visit(talk_link)
+    expect_talk_afresh(talk)
+  }
+
+  expect talk.tab.browser_messages().is_empty()
+  for asked, address in [talk_link, "/", "/?sheet=1", "/#", "/#story=damaged"] {
+    talk.tab.visit(address)
+    wait(1s)
+    talk.click("Fresh sheet")
+    talk.tap(1200, 400)
+    talk.click("Undo")
+    talk.tab.visit(talk_link)
+    expect_talk_afresh(talk)
+    expect talk.tab.browser_messages().size == asked + 1
+  }
+}
+
 test "time never inks a sheet whose link was copied, or that was opened by it" {
   set_time_limit(1200s)
   talk = first_sheet()
