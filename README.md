@@ -25,6 +25,7 @@ The three species are loosely modeled on real ones, and their numbers were chose
 - **A change** is beginning a tunnel, adding a knot or flipping the Wild beetles switch. One that's made in the past drops everything later, and lets go of a stroke that was under way then. A refused one drops nothing.
 - **Undo** (Ctrl or ⌘ with Z) takes back your last change, a whole stroke at a time. It returns, paused, to the moment and the story that you had just before that change. **Redo** (the same with Shift, or with Y) returns to those that Undo left, until you make another change. Undo or the slider first lets go of a stroke that you're holding.
 - **Copy link** gives an address that holds the whole story, or shows it if the browser won't copy. It opens paused at this moment, unmagnified and uninked, with nothing to undo. A damaged link gives a message and an ordinary sheet.
+- **Going to a link** always opens it afresh, even in the tab that already has it, and so does reloading its sheet. You're asked first if you've added a tunnel or a knot. If you stay, you lose nothing, and are asked again the next time.
 
 Time never inks or replaces a sheet once you've used its slider, Undo or Copy link, or opened it from a link. A fresh sheet begins a new story, and can't be undone. You're asked first once you've added a tunnel or a knot, even if you've since undone it or gone back before it.
 

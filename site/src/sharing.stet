@@ -57,11 +57,11 @@ pub fn linked_place() -> Place? {
   place
 }
 
-// A link that's pasted over this page's address only changes what follows the #, so the browser
-// doesn't open it, or ask before it does.
-task open_pasted_links {
+// Going to a link from this page changes at most what follows the #, so the browser doesn't open
+// it, or ask before it does. It sends popstate, even if the address is just as it was.
+task open_links {
   loop {
-    await Window.wait_for(["hashchange"])
+    await Window.wait_for(["popstate"])
     window.location.reload()
   }
 }
