@@ -76,3 +76,15 @@ with open_tab() as tab:
             tab.call("Input.dispatchKeyEvent", type="keyDown", key="+")
         expect_readable(tab, f"{width} by {height}, magnified")
         assert not tab.texts("[aria-label='Zoom out']:is(:disabled, [aria-disabled=true])")
+
+    # No sheet, zoom or roller can put anything worse under the heading than plain black or white.
+    set_style(tab, "canvas", "display", "none")
+    for is_inked in [True, False]:
+        if not is_inked:
+            tab.click("Wash")
+            tab.wait_until("it's washed", lambda: not tab.texts(".inked"))
+        for width, height in [(360, 640), (639, 640), (640, 360), (960, 500), (961, 500), (1376, 952)]:
+            tab.resize(width, height)
+            for color in ["black", "white"]:
+                set_style(tab, "body", "background", color)
+                expect_readable(tab, f"{width} by {height}, over {color}")
