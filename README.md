@@ -13,7 +13,7 @@ A sheet of bark lies on the forest floor, inside up. Mother beetles bore into it
 - Scroll or pinch to zoom, pause or hurry time, or peel a **fresh sheet**.
 - **By keyboard,** Tab to the sheet. The arrows move a sight, Enter or Space taps there, Shift with the arrows draws, and +, - and 0 zoom. At the window's edge, the sight pushes a magnified sheet along.
 
-Unless it's magnified, the sheet lies between the heading and the timeline, in any window from 360 by 640 or 640 by 360 upward. Only the field note and passing messages may overlap it. Choosing a tool doesn't move the sheet or undo a zoom. In a tall window the sheet is turned a quarter clockwise. A saved print always lies lengthwise.
+Unless it's magnified, the sheet lies between the heading and the timeline, in any window from 360 by 640 or 640 by 360 upward. Only the field note and passing messages may overlap it. The heading has a ground of its own, so it can be read at any zoom, inked or not. Choosing a tool doesn't move the sheet or undo a zoom. In a tall window the sheet is turned a quarter clockwise. A saved print always lies lengthwise.
 
 Wild mothers fly in by themselves, unless you switch them off, and none sets out for 45 seconds after you begin a tunnel or add a knot. Those are the sheet's seconds, which stop while it's paused and go faster in a hurry. Left alone, the sheet fills up in a few minutes, is inked, and gives way to the next. A sheet that you've drawn on stays until you put it aside or leave the page, and you're asked before either. Once you've washed a sheet, or had it on view magnified, time never inks or replaces it, even after you zoom out, and one that's inked already stays so until it's washed. That adds nothing to it, so you aren't asked before it goes. An address such as `?sheet=7` always opens the same sheet.
 

@@ -34,12 +34,14 @@ main:not(:has(canvas:focus-visible)) :is(.sight, .keys) { visibility: hidden; }
   gap: 0.25rem 2rem;
   padding: 0.375rem 1.25rem 0;
   color: #f8ecd4;
-  background: linear-gradient(#0b1008d9, #0b1008a6 calc(100% - 4px), transparent);
+  background: linear-gradient(#0b1008d9, #0b1008b0);
   text-shadow: 0 1px 3px black;
   pointer-events: none;
 }
 
-.inked .heading { color: #171a26; background: none; text-shadow: 0 0 4px #f6eeda, 0 0 8px #f6eeda; }
+/* A magnified sheet slides under the heading, so its words always need a ground of their own. The
+   line below that keeps the galleries from seeming to run into it. */
+.inked .heading { color: #171a26; background: #f6eedaf2; box-shadow: 0 1px; text-shadow: none; }
 
 .heading hgroup { display: grid; grid-template-columns: auto 1fr; gap: 0 1.5rem; align-items: baseline; }
 .heading h1 { grid-area: 1 / 1; margin: 0; font-size: 1.6rem; font-weight: 500; line-height: 1.15; }
