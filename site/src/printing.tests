@@ -1,16 +1,24 @@
 import shading { Vec2, vec2 }
-import test_tabs { TestColor, becomes_true, wait }
+import test_tabs { TestColor, becomes_true, open_blank_tab, wait }
+import ./exhibit { Exhibit }
 import ./png { Image }
 import ./rules/disc { Disc }
 import ./rules/world { World }
+import ./story/link
+import ./story/story { Place }
 import ./visit { Visit, elm_visit, is_ink, is_pale, is_rusty, thin_walls }
 
 with test_tabs
 
 // A print has two pixels to a bit, and the sheet is in the middle of it.
-fn Image.at_bit(self, point: Vec2) -> TestColor {
+fn pixel_of(point: Vec2) -> (Int, Int) {
   pixel = point * 2 + vec2(140, 120)
-  @color_at(pixel.x.floor().to_int_clamped(0, 2999), pixel.y.floor().to_int_clamped(0, 1839))
+  (pixel.x.floor().to_int_clamped(0, 2999), pixel.y.floor().to_int_clamped(0, 1839))
+}
+
+fn Image.at_bit(self, point: Vec2) -> TestColor {
+  (x, y) = pixel_of(point)
+  @color_at(x, y)
 }
 
 // Specks of paper show wherever the ink is thin, so this goes by most of the 49 bits round a point.
@@ -89,4 +97,52 @@ test "a saved print is the woodcut of the sheet on show, however that's turned o
     expect becomes_true(5s, () => tab.downloads().size > saved)
     expect_woodcut_of(visit.twin.world(), Image(tab.downloads()[saved].body))
   }
+}
+
+fn print_of(place: Place) -> Image {
+  tab = open_blank_tab()
+  tab.add_gpu()
+  tab.resize(1376, 952, pixel_ratio: 0.25)
+  tab.set_frame_rate(4)
+  tab.visit("/#{link.write(place)}")
+  tab.click("Save a print")
+  expect becomes_true(5s, () => tab.downloads().size == 1)
+  Image(tab.downloads()[0].body)
+}
+
+// Floods the bare paper from each gallery in turn, and returns those that run into an earlier one.
+fn joined_galleries(world: World, print: Image) -> List<Int> {
+  var owners = List.filled(print.width * print.height, -1), joined = List<Int>()
+  for id, gallery in world.sheet.galleries {
+    var reached = gallery.bites.map(bite => pixel_of(bite.center()))
+    expect reached.any(((x, y)) => is_pale(print.color_at(x, y)))
+    while reached.pop() is some((x, y)) {
+      if not (0 <= x < print.width and 0 <= y < print.height) { continue }
+      edit owner = owners[y * print.width + x]
+      if owner == id or not is_pale(print.color_at(x, y)) { continue }
+      if owner >= 0 {
+        joined.push(id)
+        break
+      }
+
+      owner = id
+      for k in 0..9 { reached.push((x + k % 3 - 1, y + k / 3 - 1)) }
+    }
+  }
+
+  joined
+}
+
+fn world_at(place: Place) -> World {
+  var twin = Exhibit.telling(place.story)
+  twin.carry_out(:wind_to(place.tick))
+  copy twin.world()
+}
+
+test "in a print of the first sheet when it's full, no two galleries share a patch of bare paper" {
+  set_time_limit(1200s)
+  place = link.read("story=AQECAOBd4F02V4i7") else panic("the link is damaged")
+  world = world_at(place)
+  expect world.sheet.galleries.size == 863
+  expect joined_galleries(world, print_of(place)) == []
 }
