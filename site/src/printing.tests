@@ -5,7 +5,8 @@ import ./png { Image }
 import ./rules/disc { Disc }
 import ./rules/world { World }
 import ./story/link
-import ./story/story { Place }
+import ./story/scene { Act, Outset }
+import ./story/story { Deed, Place, Story }
 import ./visit { Visit, elm_visit, is_ink, is_pale, is_rusty, thin_walls }
 
 with test_tabs
@@ -144,5 +145,22 @@ test "in a print of the first sheet when it's full, no two galleries share a pat
   place = link.read("story=AQECAOBd4F02V4i7") else panic("the link is damaged")
   world = world_at(place)
   expect world.sheet.galleries.size == 863
+  expect joined_galleries(world, print_of(place)) == []
+}
+
+test "nor do they share bare paper where nurseries are pressed against knots and the edge" {
+  set_time_limit(1200s)
+  var story = Story(Outset { seed: each(2, 3), welcomes_wild: false })
+  for k in 0..15 * 9 {
+    at = vec2(F32(k % 15), F32(k / 15)) * 84 + vec2(92, 64)
+    act = if k % 2 == 0 { Act.start_tunnel(:spruce, at) } else { Act.add_knot(at) }
+    story.end_with(Deed { tick: 0, act })
+    story.end_with(Deed { tick: 0, act: :finish_tunnel })
+  }
+
+  story.reach(30 * 60)
+  place = Place { story, tick: story.end }
+  world = world_at(place)
+  expect world.knots.size > 40 and world.sheet.galleries.size > 1000
   expect joined_galleries(world, print_of(place)) == []
 }

@@ -3,7 +3,7 @@ import graphics { Texture }
 import shading { Rgb, Vec2, noise, saturate, smoothstep, srgb, vec2, white }
 import ../rules/outline { sheet_size }
 import ./beetles { in_silhouette }
-import ./carving { cut_at }
+import ./carving { Cut, cut_at }
 import ./grain { Grain, grain_at }
 import ./paint { coverage, rough_noise }
 
@@ -15,8 +15,10 @@ const seal_center = sheet_size - vec2(26, 22)
 pub const roller_radius: F32 = 34
 
 pub fn color_at(wood: Texture, carving: Texture, point: Vec2, blur: F32) -> Rgb {
-  (grain, cut) = (grain_at(wood, point), cut_at(carving, point))
+  color_of(grain_at(wood, point), cut_at(carving, point), point, blur)
+}
 
+fn color_of(grain: Grain, cut: Cut, point: Vec2, blur: F32) -> Rgb {
   // The paper's tooth roughens every edge, and shows through wherever the ink is thin.
   tooth = rough_noise(point * 0.45)
   raised = coverage(min(grain.in_crust(), -cut.inside) + (tooth - 0.5) * 0.6, blur)
