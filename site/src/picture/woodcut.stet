@@ -21,12 +21,22 @@ pub fn color_at(wood: Texture, carving: Texture, point: Vec2, blur: F32) -> Rgb 
 fn color_of(grain: Grain, cut: Cut, point: Vec2, blur: F32) -> Rgb {
   // The paper's tooth roughens every edge, and shows through wherever the ink is thin.
   tooth = rough_noise(point * 0.45)
-  raised = coverage(min(grain.in_crust(), -cut.inside) + (tooth - 0.5) * 0.6, blur)
+  roughness = (tooth - 0.5) * 0.6
+  raised = coverage(min(grain.in_crust() + roughness, in_wall(cut, roughness, blur)), blur)
   thin = smoothstep(0.74, 1.05, tooth * 0.75 + grain.tone * 0.45)
   red = coverage(max(cut.in_chamber - 1.4, in_seal(point)) + tooth - 0.5, blur)
+
+  // The ink is solid all round a gallery, so that no pale line can lead from it to another.
+  missed = max(bare_lines(grain, point, blur), thin * 0.3) * smoothstep(2, 3, -cut.inside)
   (paper * (0.95 + tooth * 0.08))
-    .mix(black_ink, raised * (1 - max(bare_lines(grain, point, blur), thin * 0.3)))
+    .mix(black_ink, raised * (1 - missed))
     .mix(red_ink, red * (1 - thin * 0.5))
+}
+
+// How many bits a point is inside the ink between the galleries. The tooth never wears a wall
+// thinner, and pixels that are coarser than a print's could miss one, so there it's a pixel wider.
+fn in_wall(cut: Cut, roughness: F32, blur: F32) -> F32 {
+  max(roughness, 0) + saturate(blur * 2 - 1) * blur / 2 - cut.inside
 }
 
 // The grain, a knot's rings and the cracks in the crust lie a little low, and miss some ink.
