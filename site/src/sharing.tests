@@ -5,22 +5,13 @@ with test_tabs
 
 const damage_notice = "That link is damaged or cut short, so here is an ordinary sheet."
 
-// The address that's copied, from its first slash.
-fn copy_path(talk: Talk) -> Text {
-  talk.click("Copy link")
-  expect talk.tab.is_visible("The link is copied.")
-  address = talk.tab.copied() else panic("nothing was copied")
-  expect address.starts_with("http")
-  "/" + (address.cut_last('/').1 else panic("{address} has no path"))
-}
-
 test "a link opens paused at its moment in another browser, unless it's cut short" {
   set_time_limit(1200s)
   mine = elm_talk()
   mine.go_to(50)
   mine.click("Ink")
   mine.click("Zoom in")
-  path = copy_path(mine)
+  path = mine.copy_path()
   mine.tab.close()
 
   theirs = Talk(path, browser: "theirs")
@@ -75,7 +66,7 @@ test "a magnified stroke has a short link, by mouse, finger or keys, which opens
   for _ in 0..2 { mine.click("Zoom in") }
   draw_slowly(mine, device)
   mine.play_for(25)
-  (census, path) = (mine.census(), copy_path(mine))
+  (census, path) = (mine.census(), mine.copy_path())
 
   // At four pixels a bit she bores 56 bits, which is room for 14 eggs.
   expect census == "0, 0, 0, 14, 0" and path.size < 110
@@ -100,7 +91,7 @@ test "a link that's pasted over the address opens too" {
   set_time_limit(1200s)
   talk = first_sheet()
   talk.go_to(10)
-  path = copy_path(talk)
+  path = talk.copy_path()
   talk.tab.visit("/")
   wait(frame)
   talk.tab.visit(path)
@@ -170,7 +161,7 @@ test "whichever control was used last, and wherever a link is gone to from, it o
 test "time never inks a sheet whose link was copied, or that was opened by it" {
   set_time_limit(1200s)
   talk = first_sheet()
-  path = copy_path(talk)
+  path = talk.copy_path()
   if each(false, true) {
     talk.tab.visit(path)
     wait(frame)

@@ -80,6 +80,15 @@ pub fn Talk.tap(self, x: Int, y: Int) {
   wait(frame)
 }
 
+// The address that's copied, from its first slash.
+pub fn Talk.copy_path(self) -> Text {
+  @click("Copy link")
+  expect @tab.is_visible("The link is copied.")
+  address = @tab.copied() else panic("nothing was copied")
+  expect address.starts_with("http")
+  "/" + (address.cut_last('/').1 else panic("{address} has no path"))
+}
+
 pub fn Talk.clock(self) -> Text { @tab.texts(css(".clock"))[0] }
 pub fn Talk.census(self) -> Text { @tab.texts(css(".census dd")).join(", ") }
 pub fn Talk.is_paused(self) -> Bool { @tab.attribute("Pause", "aria-pressed") == "true" }
