@@ -29,6 +29,8 @@ The three species are loosely modeled on real ones, and their numbers were chose
 
 Time never inks or replaces a sheet once you've used its slider, Undo or Copy link, or opened it from a link. A fresh sheet begins a new story, and can't be undone. You're asked first once you've added a tunnel or a knot, even if you've since undone it or gone back before it.
 
+**If the browser takes its GPU away,** time stands still until the picture is back, and the story loses nothing. Copy link still gives the story and the moment that were last on show. You can finish a stroke or close a note meanwhile, but any other change is ignored, and so are the slider, Undo, Redo, Ink and Fresh sheet.
+
 **A link is short.** A story of up to ten changes, whose strokes add up to 1,000 bits or less, has at most 1,800 characters after the #. That holds however slowly you draw, however often the pointer reports, at any zoom, and by mouse, touch or keyboard, up to the bounds below. A hand that rests and trembles adds no length to its stroke. A bigger story just has a longer link, and is never refused.
 
 For that, a stroke is simplified as you draw it. The mother still follows your hand, and on open bark her tunnel lies within three bits of where every move of the pointer would have led her. Taps and knots are kept exactly. A link that was copied before strokes were simplified opens the same story as it did.

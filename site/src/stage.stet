@@ -68,8 +68,11 @@ fn report_magnifying() {
 
 pub fn zoom(growth: F64) { move_lens(@lens.middle(), @lens.middle(), F32(growth)) }
 
+// Nothing is begun on a sheet that can't be seen, but what's under way can end, and it can be kept.
 pub fn ask(request: Request) {
-  if @has_gpu == true { @requests.push(request) }
+  if @has_gpu == true or request is :extend_tunnel(_) | :finish_tunnel | :stop_studying | :share {
+    @requests.push(request)
+  }
 }
 
 // The slider moves at once, and the sheet skips any moment that it hasn't caught up with.
@@ -124,19 +127,25 @@ fn open_exhibit() -> Exhibit {
   Exhibit.opening(router.query("sheet")?.to_int() else Random.below(1_000_000))
 }
 
+// Without a GPU, time stands still and nothing is drawn, but requests are still carried out.
 pub fn play(canvas: HTMLCanvasElement) {
   var exhibit = open_exhibit()
+  await until @has_gpu is not none
   var last_frame = await Window.next_frame(), unspent = tick_seconds / 2.0
   loop {
     frame = await Window.next_frame()
     seconds = min((frame - last_frame) / 1000.0, longest_frame_seconds)
     last_frame = frame
-    if @has_gpu != true { continue }
 
     fit_to(canvas)
     report_magnifying()  // This comes after any request for a fresh sheet, so it keeps that too.
     carry_out_requests(edit exhibit)
     if not @requests.is_empty() { continue }
+
+    if @has_gpu != true {
+      publish(exhibit)
+      continue
+    }
 
     unspent += seconds * @pace.speed
     while unspent >= tick_seconds {
