@@ -29,6 +29,8 @@ FLAGS = [
     "--use-angle=swiftshader",
     "--use-webgpu-adapter=swiftshader",
     "--disable-gpu-watchdog",
+    "--disable-gpu-process-crash-limit",
+    "--disable-domain-blocking-for-3d-apis",
 ]
 
 
@@ -64,6 +66,8 @@ class Tab:
         target = self.call("Target.createTarget", url="about:blank")["targetId"]
         self.session = self.call("Target.attachToTarget", targetId=target, flatten=True)["sessionId"]
         self.call("Page.enable")
+        self.downloads = []
+        self.call("Browser.setDownloadBehavior", behavior="allowAndName", downloadPath=folder, eventsEnabled=True)
 
     def send(self, method, **params):
         self.sent += 1
@@ -92,6 +96,9 @@ class Tab:
                 self.times_asked += 1
             elif event == "Page.frameNavigated" and details["frame"]["url"].startswith(self.origin):
                 self.times_loaded += 1
+            elif event == "Browser.downloadProgress" and details["state"] == "completed":
+                with open(os.path.join(self.folder, details["guid"]), "rb") as file:
+                    self.downloads.append(file.read())
         assert "error" not in message, message
         return message["result"]
 
