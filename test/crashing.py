@@ -43,6 +43,11 @@ with open_tab() as tab:
     woodcut = save_print(tab)
     assert len(woodcut) > 1_000_000  # A blank picture would be far smaller.
 
-    for seconds in [0.25]:
+    for seconds in [0, 0.25, 0.5, 1]:
         assert save_print(tab, crash_after=seconds) in [woodcut, None]
         assert save_print(tab) == woodcut
+
+    # No press is dropped because another is still being saved.
+    for _ in range(2):
+        tab.click("Save a print")
+    tab.wait_until("there are two files", lambda: tab.downloads == [woodcut, woodcut])

@@ -1,5 +1,5 @@
 // What happens while the browser has taken its GPU away.
-import test_tabs { css, role, wait }
+import test_tabs { becomes_true, css, role, wait }
 import ./talk { Talk, frame, knotted_talk, talk_link }
 
 with test_tabs
@@ -107,4 +107,20 @@ test "neither time nor any control alters a story that can't be seen" {
   for step in [Step.click("Fresh sheet"), :click("Peel another")] { talk.begin(step) }
   wait(12s)
   expect not talk.tab.is_visible(css(".no-gpu")) and talk.state() == shown
+}
+
+test "Save a print gives its message for as long as the GPU is lost, and then gives the file" {
+  set_time_limit(1200s)
+  talk = Talk(talk_link)
+  (tab, message) = (copy talk.tab, "The print couldn't be saved.")
+  tab.lose_gpu(missing_for: 30s)
+  for _ in 0..2 {
+    talk.begin(:click("Save a print"))
+    expect tab.is_visible(message)
+    wait(20s)
+    expect not tab.is_visible(message) and tab.downloads().is_empty()
+  }
+
+  talk.begin(:click("Save a print"))
+  expect becomes_true(5s, () => tab.downloads().size == 1) and not tab.is_visible(message)
 }
