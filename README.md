@@ -9,7 +9,7 @@ A sheet of bark lies on the forest floor, inside up. Mother beetles bore into it
 - **Elm, Ash, Spruce:** drag to draw a mother's tunnel, or tap and she bores her species' own shape. If she comes to the end of a stroke without having laid an egg, she waits until it's let go, and then bores that shape from there, once. She stops where she can't get past something.
 - **Knot:** tap to put a knot in the larvae's way.
 - **Look:** point at a gallery to read its story, and to see what its larva senses.
-- **Ink** rolls the sheet into a woodcut, with its chambers in red. There's ink all round every gallery, even against a knot or the sheet's edge. **Save a print** downloads that as a PNG.
+- **Ink** rolls the sheet into a woodcut, with its chambers in red. There's ink all round every gallery, even against a knot or the sheet's edge. **Save a print** downloads that as a PNG. Each press ends in a file, or in "The print couldn't be saved" if the GPU is lost before it's made.
 - Scroll or pinch to zoom, pause or hurry time, or peel a **fresh sheet**.
 - **By keyboard,** Tab to the sheet. The arrows move a sight, Enter or Space taps there, Shift with the arrows draws, and +, - and 0 zoom. At the window's edge, the sight pushes a magnified sheet along.
 

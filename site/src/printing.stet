@@ -6,16 +6,26 @@ import widgets/toasts
 import ./stage
 
 pub action save_print() {
-  skip if running
+  overlap if running
 
-  await until stage.has_caught_up
-  picture = stage.picture else return
-  (print, name) = (picture.print(), "under-the-bark-{picture.seed}.png")
-  if await to_png(print) is some(image) {
-    Files.download(File([image], name))
+  if await make_print() is some(file) {
+    Files.download(file)
   } else {
     toasts.show("The print couldn't be saved.", kind: :error)
   }
+}
+
+// A GPU that's lost never answers, so this gives up when the picture goes.
+fn make_print() -> File? {
+  await until stage.has_caught_up
+  picture = try stage.picture
+  (print, name) = (picture.print(), "under-the-bark-{picture.seed}.png")
+  image = try await race(() => await to_png(print), () => {
+    await until stage.picture is none
+    none
+  })
+
+  File([image], name)
 }
 
 fn to_png(texture: Texture) -> Blob? {
