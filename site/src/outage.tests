@@ -21,7 +21,6 @@ test "Copy link keeps a talk whose GPU is lost for good" {
 
 type Step = click(Text) | point(x: Int, y: Int) | press | lift | wind(seconds: Int)
 
-// No frame follows, so the sheet hasn't heard of the step yet.
 fn Talk.begin(self, step: Step) {
   match step {
     :click(name) => @tab.click(if name == "Wild beetles" { name } else { role(:button, name) })
