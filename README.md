@@ -6,11 +6,11 @@ A sheet of bark lies on the forest floor, inside up. Mother beetles bore into it
     stet test    # takes some minutes, since its GPU is drawn in software
 
 ## What you can do
-- **Elm, Ash, Spruce:** drag to draw a mother's tunnel, or tap and she bores her species' own shape. If she comes to the end of a stroke without having laid an egg, she waits until it's let go, and then bores that shape from there, once. She stops where she can't get past something.
+- **Elm, Ash, Spruce:** drag to draw a mother's tunnel, or tap and she bores her species' own shape. If she comes to the end of a stroke without having laid an egg, she waits until it's let go, and then bores that shape from there, once. She stops where she can't get past something. If she's led at less than about five bits to a second of the sheet's time, her own larvae may cut her off. Pausing while you draw avoids that.
 - **Knot:** tap to put a knot in the larvae's way.
 - **Look:** point at a gallery to read its story, and to see what its larva senses.
 - **Ink** rolls the sheet into a woodcut, with its chambers in red. There's ink all round every gallery, even against a knot or the sheet's edge. **Save a print** downloads that as a PNG. Each press ends in a file, or in "The print couldn't be saved" if the GPU is lost before it's made.
-- Scroll or pinch to zoom, pause or hurry time, or peel a **fresh sheet**.
+- Scroll or pinch to zoom, pause or hurry time, or peel a **fresh sheet**. A second click after Peel another, or a pinch whose first finger has already begun to draw, begins a tunnel. Undo takes it back.
 - **By keyboard,** Tab to the sheet. The arrows move a sight, Enter or Space taps there, Shift with the arrows draws, and +, - and 0 zoom. At the window's edge, the sight pushes a magnified sheet along.
 
 Unless it's magnified, the sheet lies between the heading and the timeline, in any window from 360 by 640 or 640 by 360 upward. Only the field note and passing messages may overlap it. The heading has a ground of its own, so it can be read at any zoom, inked or not. Choosing a tool doesn't move the sheet or undo a zoom. In a tall window the sheet is turned a quarter clockwise. A saved print always lies lengthwise.
@@ -35,12 +35,13 @@ Time never inks or replaces a sheet once you've used its slider, Undo or Copy li
 
 For that, a stroke is simplified as you draw it. The mother still follows your hand, and on open bark her tunnel lies within three bits of where every move of the pointer would have led her. Taps and knots are kept exactly. A link that was copied before strokes were simplified opens the same story as it did.
 
-The ticket for short links left these open, and the owner may want them otherwise:
+Short links and simplified strokes have these limits:
 - **An old link's strokes stay long,** even when it's copied afresh. Simplifying them would send the larvae other ways, and a link has to give back the story on show. Draw such a talk again for a short link.
 - **Slowly** means up to twelve hours of the sheet's time with a stroke held, in all. A link has to say when the hand moved, so each doubling of that adds about 55 characters. Pauses don't count, and the waits between strokes may last a year.
-- **A tremble** is up to three bits each way. One that's much wider drags the mother about, and counts as drawing.
+- **A tremble** is up to three bits each way, even on a phone, where that can be less than a pixel. Zooming in helps. One that's much wider drags the mother about, and counts as drawing.
 - **Her own eggs aren't open bark.** Where a loop or a hairpin runs her into them, half a bit can decide whether she gets past, so she may stop elsewhere than she would have.
-- **After a short stroke** she may set out on her own shape a few ticks sooner or later than she would have. That shape is drawn by chance at the tick, so it may lie another way.
+- **After a short stroke** she may set out on her own shape a few ticks sooner or later than she would have. That shape is drawn by chance at the tick, so it may lie another way, or be another size.
+- **At the very length where a stroke earns its first egg,** simplifying may decide between a stub and her own shape.
 
 ## The rules
 The sheet is a grid of 1360 by 800 *bits* of bark. A *gallery* is all that one larva has eaten, or all that the mothers of one nursery have.
@@ -81,7 +82,7 @@ The owner has settled what the spec leaves open:
 - That wild mothers do come, and when a full sheet is inked and replaced.
 - The exhibit agrees with a plain model of stories, strokes, Undo and Redo, on generated steps. A note stays on its own gallery or closes.
 - Any story reads back from its link. A link is refused wherever it's cut, and whichever character is changed or lost. All that's proved of links is that decoding one never crashes, and that the check on whether a point can be packed passes none that would need rounding.
-- A link's length, for the ticket's talk and for generated hands that are slow, quick, jerky or trembling. The talk takes about 1,000 characters, and the worst story that was found, drawn over twelve hours, about 1,750. Links that were copied earlier open as they did.
+- A link's length, for a sample talk and for generated hands that are slow, quick, jerky or trembling. The talk takes about 1,000 characters, and the worst story that was found, drawn over twelve hours, about 1,750. Links that were copied earlier open as they did.
 - A simplified stroke's tunnel is within three bits of the one that every move gives, a straight stroke is as many steps long, and a shaky tap is exactly the same.
 - The slider, its clock and marks, the census, the switch, the picture and a print follow the moment on show, and Undo and Redo follow their keys.
 - No control covers the unmagnified sheet or is alone on a row, at some 70 window sizes, with and without a touch screen.
@@ -93,7 +94,7 @@ No rule is left to a check at run time.
 
 It has only been run on Chromium's software GPU, so its frame rate on a real one hasn't been measured.
 
-Jumps were timed by hand, in five-minute stories. Working out a moment takes under 0.1 s in a part of the story that's been shown. All five minutes at once, as after opening a link, take 1.1 s, or 1.6 s if the sheet is crammed with nurseries, and the slider spreads that over frames. The GPU then stamps the galleries afresh, which takes the software one up to 3.3 s more for a full sheet of wild nurseries, and longer for a crammed one. So the ticket's two seconds need a real GPU, and haven't been measured on one. The stills that make jumps quick take up to about 100 MB.
+Jumps were timed by hand, in five-minute stories. Working out a moment takes under 0.1 s in a part of the story that's been shown. All five minutes at once, as after opening a link, take 1.1 s, or 1.6 s if the sheet is crammed with nurseries, and the slider spreads that over frames. The GPU then stamps the galleries afresh, which takes the software one up to 3.3 s more for a full sheet of wild nurseries, and longer for a crammed one. So a jump in under two seconds needs a real GPU, and hasn't been measured on one. The stills that make jumps quick take up to about 100 MB.
 
 ## The code
 It's all in site/src.
