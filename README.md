@@ -89,6 +89,10 @@ The owner has settled what the spec leaves open:
 - No window mirrors or stretches the sheet. The keyboard can use every tool, and the browser asks before it leaves a visitor's sheet.
 - The picture, from the discs on. Each disc is stamped once, the stamps cut out just the eaten bits, two galleries' discs never touch, and thin walls show in the woodcut. Page tests run a twin of the world, and look for each kind of creature where the twin says it is. They also read the census and the field notes.
 - A saved print is the woodcut of the sheet on show, the right way round, even from a tall window or while magnified. A test decodes the saved file, and looks for bare tunnels, red chambers, and ink on thin walls and clear bark.
+- No two galleries share a patch of bare paper, in prints of a full sheet and of two that are crammed with knots. For the screen, the woodcut's formula is tried on the thinnest wall, with any grain and pixels up to three bits wide. On the coarsest of those, a thin wall is gray.
+- Every word of the heading has a contrast of at least 4.5 to 1, over a magnified woodcut, and over plain black or white in each layout.
+- A link opens afresh whatever you last did in its tab, and choosing to stay loses nothing.
+- A talk gives the same links if its GPU is lost after each step. A print ends in the right file or the message if the GPU crashes while it's being saved, and the next one works.
 
 No rule is left to a check at run time.
 
@@ -97,10 +101,12 @@ It has only been run on Chromium's software GPU, so its frame rate on a real one
 Jumps were timed by hand, in five-minute stories. Working out a moment takes under 0.1 s in a part of the story that's been shown. All five minutes at once, as after opening a link, take 1.1 s, or 1.6 s if the sheet is crammed with nurseries, and the slider spreads that over frames. The GPU then stamps the galleries afresh, which takes the software one up to 3.3 s more for a full sheet of wild nurseries, and longer for a crammed one. So a jump in under two seconds needs a real GPU, and hasn't been measured on one. The stills that make jumps quick take up to about 100 MB.
 
 ## The code
-It's all in site/src.
+The program is all in site/src.
 - **rules/** is the world, and needs no GPU. Start with sheet.stet, and then larva.stet and world.stet, which between them hold most of the claims. turns.stet is only for the proof of a whole tick.
 - **picture/** draws it, starting from picture.stet. There are no image files.
 - **story/** is a sheet's story. scene.stet is one moment, and decides when wild mothers come. story.stet is what was done and when, reel.stet goes to any moment of that, and link.stet writes it down. stroke.stet chooses which points of a stroke to keep, and moves.stet packs them for a link. telling.stet is only for proofs.
 - **exhibit.stet** carries out a visitor's requests, **stage.stet** runs the frames, and **tools.stet** reads the pointer and the keys. The rest is the page.
+
+The scripts in test/ drive the built page in Chromium, for what a Stet test can't do: choose to stay, read the heading's pixels, and crash a busy GPU. `stet test --scripts` runs them too, and needs Python 3.
 
 The page uses Stet's look, icons, dialog, toasts, tooltips, shortcuts, gestures and zoom buttons. It leaves out `Zoomable` itself, which magnifies markup and takes every drag for panning: here a drag draws, and the shaders redraw the sheet sharply at each scale. Its shortcuts are just Undo and Redo, since the other keys only steer the sheet while it has the focus, and a stroke lasts as long as Shift is held. It leaves out extra/undo, where an Undo after a Redo goes back to wherever the slider had been moved, and not to just before the change. It leaves out widgets/range_slider, which has two thumbs.
