@@ -20,10 +20,13 @@ fn make_print() -> File? {
   await until stage.has_caught_up
   picture = try stage.picture
   (print, name) = (picture.print(), "under-the-bark-{picture.seed}.png")
-  image = try await race(() => await to_png(print), () => {
-    await until stage.picture is none
-    none
-  })
+  image = try await race(
+    () => await to_png(print),
+    () => {
+      await until stage.picture is none
+      none
+    },
+  )
 
   File([image], name)
 }
